@@ -1,0 +1,32 @@
+// Divides a piece into panels that are narrow enough for the weaver's loom.
+
+import ./units { Cm, Count, Length }
+
+pub data PanelGroup { count: Count, width: Length }
+
+// Panels of the same width are grouped, widest first. There are one or two groups.
+pub data Panels { count: Count, groups: List<PanelGroup> }
+
+// Panels meet selvedge to selvedge, so a seam takes none of the width.
+pub fn divide(width: Length, limit: Length) -> Panels {
+  claim every group in result.groups { group.width <= limit }
+  claim result.groups.sum(group => group.count * group.width.units) == width.units
+  claim result.groups.sum(group => group.count) == result.count
+
+  // One panel fewer couldn't cover the width, and the panels are as even as they can be.
+  claim (result.count - 1) * limit.units < width.units
+  claim every a in result.groups {
+    every b in result.groups { a.width.units - b.width.units <= 1 }
+  }
+
+  count = width.units.ceil_div(limit.units)
+  narrow = width.units / count
+  wide_count = width.units % count
+  narrow_group = PanelGroup { count: count - wide_count, width: Cm.units(narrow) }
+  if wide_count == 0 { return Panels { count, groups: [narrow_group] } }
+
+  wide_group = PanelGroup { count: wide_count, width: Cm.units(narrow + 1) }
+  Panels { count, groups: [wide_group, narrow_group] }
+}
+
+pub fn Panels.seams(self) -> Int { @count - 1 }
