@@ -1,0 +1,13 @@
+// The reasons why a piece can't be priced.
+
+pub type Problem = stripes_too_wide | stripe_too_thin(color: Text) | too_large
+
+pub Problem is Shown {
+  fn text(self) -> Text {
+    match self {
+      :stripes_too_wide => "the stripes add up to more than the piece's width"
+      :stripe_too_thin(color) => "a stripe of \"{color}\" is narrower than one thread"
+      :too_large => "the numbers are too large to price exactly"
+    }
+  }
+}

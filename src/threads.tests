@@ -1,0 +1,47 @@
+import ./piece { Stripe }
+import ./samples { plain_cloth }
+import ./units { Cm }
+
+fn counts(piece: Piece) -> List<(Text, Int)> {
+  count(piece).by_color.map(each => (each.color, each.threads))
+}
+
+fn striped(stripes: [Stripe]) -> Piece { Piece { ..plain_cloth(), stripes } }
+
+test "a cloth with no stripes is all ground" { expect counts(plain_cloth()) == [("white", 1600)] }
+
+test "stripes of one color are counted together, and the ground fills the rest" {
+  piece = striped([
+    Stripe { color: "red", width_cm: 2, count: 3 },
+    Stripe { color: "blue", width_cm: 0.5 },
+    Stripe { color: "red", width_cm: 4 },
+    Stripe { color: "white", width_cm: 1 },
+  ])
+
+  expect counts(piece) == [("red", 200), ("blue", 10), ("white", 1390)]
+}
+
+test "stripes may fill the width, but not pass it" {
+  expect counts(striped([Stripe { color: "red", width_cm: 40, count: 2 }])) == [("red", 1600)]
+  expect counts(striped([Stripe { color: "red", width_cm: 80.01 }])) fails :stripes_too_wide
+
+  countless = Stripe { color: "red", width_cm: 1, count: Int.max_value() }
+  expect counts(striped([countless])) fails :stripes_too_wide
+}
+
+test "a thread that's left over goes to the first of the colors that tie" {
+  stripes = [Stripe { color: "red", width_cm: 1 }, Stripe { color: "blue", width_cm: 1 }]
+  piece = Piece { ..striped(stripes), width_cm: 3, warp_threads_per_cm: 10.1 }
+  expect count(piece).total == 31
+  expect counts(piece) == [("red", 11), ("blue", 10), ("white", 10)]
+}
+
+test "a stripe has to be at least one thread wide" {
+  expect counts(striped([Stripe { color: "red", width_cm: 0.05 }])) == [("red", 1), ("white", 1599)]
+  expect counts(striped([Stripe { color: "red", width_cm: 0.04 }])) fails :stripe_too_thin("red")
+}
+
+test "a count that would overflow is refused" {
+  piece = Piece { ..plain_cloth(), width_cm: Cm.units(Int.max_value()), warp_threads_per_cm: 101 }
+  expect count(piece) fails :too_large
+}
