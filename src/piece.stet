@@ -1,19 +1,42 @@
 // What a member says about the textile that she wants to price.
 
 import ./exact
-import ./units { Count, Density, Length }
+import ./units { Count, Coverage, Density, Length, Minutes }
 
 // The dimensions are those of the finished cloth. The warp runs along its length.
 pub data Piece {
   width_cm: Length,
   length_cm: Length,
   warp_threads_per_cm: Density,
+  weft_rows_per_cm: Density,
   ground_color: Text,  // the warp wherever there's no stripe
   stripes: List<Stripe> = [],
+  bands: List<Band> = [],
+  finishing_minutes: Minutes = 0,  // washing, fringes, a neckline and so on
 }
 
 // A stripe of colored warp, which runs the whole length of the piece.
 pub data Stripe { color: Text, width_cm: Length, count: Count = 1 }
+
+// A band of hand-inserted pattern, which runs across every panel.
+pub data Band {
+  pattern: Text,  // one of the patterns that the weaver has a speed for
+  length_cm: Length,
+  count: Count = 1,
+  coverage_percent: Coverage = 100,  // how much of the band the pattern fills
+}
+
+pub fn Piece.has_room_for_bands(self) -> Bool {
+  claim result == (@bands.sum(band => band.length_cm.units * band.count) <= @length_cm.units)
+
+  var room = @length_cm.units
+  for band in @bands {
+    if i128(band.length_cm.units) * band.count > room { return false }
+    room -= band.length_cm.units * band.count
+  }
+
+  true
+}
 
 // How many threads or rows it takes to fill a distance, with a part of one counted as a whole one.
 pub fn count_across(distance: Length, density: Density) -> Count {

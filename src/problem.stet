@@ -1,12 +1,19 @@
 // The reasons why a piece can't be priced.
 
-pub type Problem = stripes_too_wide | stripe_too_thin(color: Text) | too_large
+pub type Problem =
+  | stripes_too_wide
+  | stripe_too_thin(color: Text)
+  | bands_too_long
+  | unknown_pattern(pattern: Text)
+  | too_large
 
 pub Problem is Shown {
   fn text(self) -> Text {
     match self {
       :stripes_too_wide => "the stripes add up to more than the piece's width"
       :stripe_too_thin(color) => "a stripe of \"{color}\" is narrower than one thread"
+      :bands_too_long => "the bands add up to more than the piece's length"
+      :unknown_pattern(pattern) => "the weaver has no speed for the pattern \"{pattern}\""
       :too_large => "the numbers are too large to price exactly"
     }
   }

@@ -1,0 +1,108 @@
+// Works out how long a piece takes, at the weaver's own speeds.
+
+import ./exact
+import ./panels { Panels }
+import ./piece { Band, Piece, count_across }
+import ./problem { Problem }
+import ./units { Count, Minutes, Speed, whole }
+import ./weaver { Weaver }
+
+// The minutes for each task. `patterns` has an entry for each of the piece's bands, in order.
+pub data Labor {
+  warping: Minutes,
+  setup: Minutes,
+  weaving: Minutes,
+  patterns: List<Minutes>,
+  joining: Minutes,
+  finishing: Minutes,
+}
+
+pub spec fn minutes_in(labor: Labor) -> Int {
+  labor.warping
+    + labor.setup
+    + labor.weaving
+    + labor.patterns.sum()
+    + labor.joining
+    + labor.finishing
+}
+
+pub fn Labor.total(self) -> Minutes {
+  claim if succeeds { result == minutes_in(self) }
+
+  var total: Minutes = 0
+  for minutes in [@warping, @setup, @weaving, @joining, @finishing] {
+    total = exact.add(total, minutes)
+  }
+
+  for minutes in @patterns { total = exact.add(total, minutes) }
+  total
+}
+
+// Whether someone who does `per_hour` of work in an hour can finish `work` in these minutes.
+spec fn is_enough(minutes: Int, work: Int, per_hour: Int) -> Bool {
+  minutes * per_hour >= work * 60
+}
+
+spec fn is_enough_for_band(minutes: Int, band: Band, piece: Piece, weaver: Weaver) -> Bool {
+  speed = weaver.pattern_cm2_per_hour.get(band.pattern) else return false
+  area = piece.width_cm.units * band.length_cm.units * band.count
+  is_enough(minutes, area * band.coverage_percent.units, speed.units * 100 * 10_000)
+}
+
+// Whether she can really do each task in the time that she's paid for.
+pub spec fn covers_the_work(
+  labor: Labor,
+  piece: Piece,
+  weaver: Weaver,
+  panel_count: Int,
+  thread_count: Int,
+) -> Bool {
+  rows = panel_count * piece.length_cm.units * piece.weft_rows_per_cm.units
+  seam_length = (panel_count - 1) * piece.length_cm.units
+  is_enough(labor.warping, thread_count * 100, weaver.warp_threads_per_hour.units)
+    and labor.setup == panel_count * weaver.setup_minutes_per_panel
+    and is_enough(labor.weaving, rows, weaver.rows_per_hour.units * 100)
+    and is_enough(labor.joining, seam_length, weaver.seam_cm_per_hour.units)
+    and labor.finishing == piece.finishing_minutes
+    and labor.patterns.size == piece.bands.size
+    and every i, band in piece.bands { is_enough_for_band(labor.patterns[i], band, piece, weaver) }
+}
+
+pub fn estimate(piece: Piece, weaver: Weaver, panels: Panels, thread_count: Count) -> Labor {
+  claim if succeeds {
+    covers_the_work(result, piece, weaver, panels.count, thread_count)
+  }
+
+  if not piece.has_room_for_bands() { fail Problem.bands_too_long }
+
+  // Each panel is woven by itself, so each has all of the piece's rows.
+  rows = exact.multiply(count_across(piece.length_cm, piece.weft_rows_per_cm), panels.count)
+  seam_length = exact.multiply(piece.length_cm.units, panels.seams())
+  Labor {
+    warping: minutes_for(thread_count, 1, weaver.warp_threads_per_hour),
+    setup: exact.multiply(weaver.setup_minutes_per_panel, panels.count),
+    weaving: minutes_for(rows, 1, weaver.rows_per_hour),
+    patterns: piece.bands.map(band => band_minutes(band, piece, weaver)),
+    joining: minutes_for(seam_length, 100, weaver.seam_cm_per_hour),
+    finishing: piece.finishing_minutes,
+  }
+}
+
+fn band_minutes(band: Band, piece: Piece, weaver: Weaver) -> Minutes {
+  claim if succeeds { is_enough_for_band(result, band, piece, weaver) }
+
+  speed =
+    weaver.pattern_cm2_per_hour.get(band.pattern) else fail Problem.unknown_pattern(band.pattern)
+  length = exact.multiply(band.length_cm.units, band.count)
+  area = exact.multiply(piece.width_cm.units, length)
+  minutes_for(exact.multiply(area, band.coverage_percent.units), 100 * 100 * whole, speed)
+}
+
+// The time for `work` ÷ `scale` of whatever the speed measures, rounded up to a whole minute.
+fn minutes_for(work: Int, scale: Count, speed: Speed) -> Minutes {
+  require work >= 0
+
+  claim if succeeds { is_enough(result, work * 100, speed.units * scale) }
+
+  exact.scale_up(work, 60 * 100, exact.multiply(speed.units, scale))
+}

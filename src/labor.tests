@@ -1,0 +1,54 @@
+import ./panels { divide }
+import ./samples { plain_cloth, sample_weaver }
+
+fn labor_for(piece: Piece, weaver: Weaver = sample_weaver()) -> Labor {
+  estimate(piece, weaver, divide(piece.width_cm, weaver.max_panel_width_cm), 1600)
+}
+
+fn banded(bands: [Band]) -> Piece { Piece { ..plain_cloth(), bands } }
+
+test "two panels are each set up and woven, and then joined" {
+  labor = labor_for(Piece { ..plain_cloth(), finishing_minutes: 45 })
+  expect labor
+    == Labor { warping: 120, setup: 180, weaving: 720, patterns: [], joining: 120, finishing: 45 }
+  expect labor.total() == 1185
+}
+
+test "one panel needs no joining" {
+  labor = labor_for(plain_cloth(), Weaver { ..sample_weaver(), max_panel_width_cm: 80 })
+  expect labor
+    == Labor { warping: 120, setup: 90, weaving: 360, patterns: [], joining: 0, finishing: 0 }
+}
+
+test "each band is timed at her speed for its pattern, on top of the plain weave" {
+  labor = labor_for(banded([
+    Band { pattern: "birds", length_cm: 10 },
+    Band { pattern: "zigzag", length_cm: 2, count: 4, coverage_percent: 50 },
+  ]))
+
+  expect labor.patterns == [1200, 120]
+  expect labor.total() == labor_for(plain_cloth()).total() + 1320
+}
+
+test "a part of a minute counts as a minute" {
+  speck = Band { pattern: "zigzag", length_cm: 0.01, coverage_percent: 0.01 }
+  expect labor_for(banded([speck])).patterns == [1]
+  expect labor_for(plain_cloth(), Weaver { ..sample_weaver(), seam_cm_per_hour: 49.99 }).joining
+    == 121
+}
+
+test "bands may fill the length, but not pass it" {
+  half = Band { pattern: "zigzag", length_cm: 25, count: 2 }
+  expect labor_for(banded([half, half])).patterns == [1500, 1500]
+  expect labor_for(banded([half, Band { ..half, length_cm: 25.01 }])) fails :bands_too_long
+  expect labor_for(banded([Band { ..half, count: Int.max_value() }])) fails :bands_too_long
+}
+
+test "a pattern that she has no speed for is refused" {
+  expect labor_for(banded([Band { pattern: "deer", length_cm: 5 }])) fails :unknown_pattern("deer")
+}
+
+test "a total that would overflow is refused" {
+  labor = labor_for(Piece { ..plain_cloth(), finishing_minutes: Int.max_value() })
+  expect labor.total() fails :too_large
+}

@@ -1,0 +1,13 @@
+// What a member says about her own loom and her own pace.
+
+import ./units { Length, Minutes, Speed }
+
+pub data Weaver {
+  max_panel_width_cm: Length,
+  warp_threads_per_hour: Speed,
+  setup_minutes_per_panel: Minutes,  // lashing on the warp and tying the heddle
+  rows_per_hour: Speed,              // plain weave, across one panel
+  seam_cm_per_hour: Speed,
+  // By pattern: the square centimeters that she fills in an hour, on top of the plain weave.
+  pattern_cm2_per_hour: Map<Text, Speed> = Map(),
+}
