@@ -2,6 +2,7 @@
 // has an upper limit, so sums and products of what people enter go through here.
 
 import ./problem { Problem }
+import ./units { Surcharge, whole }
 
 pub fn add(a: Int, b: Int) -> Int { a.checked_add(b) else fail Problem.too_large }
 
@@ -16,4 +17,9 @@ pub fn scale_up(amount: Int, numerator: Int, denominator: Int) -> Int {
   }
 
   amount.mul_div(numerator, denominator, :ceiling) else fail Problem.too_large
+}
+
+// Returns the amount with a percentage added, rounded up.
+pub fn increase(amount: Int, percent: Surcharge) -> Int {
+  scale_up(amount, add(whole, percent.units), whole)
 }

@@ -22,8 +22,8 @@ test "one panel needs no joining" {
 
 test "each band is timed at her speed for its pattern, on top of the plain weave" {
   labor = labor_for(banded([
-    Band { pattern: "birds", length_cm: 10 },
-    Band { pattern: "zigzag", length_cm: 2, count: 4, coverage_percent: 50 },
+    Band { pattern: "birds", colors: ["red"], length_cm: 10 },
+    Band { pattern: "zigzag", colors: ["red"], length_cm: 2, count: 4, coverage_percent: 50 },
   ]))
 
   expect labor.patterns == [1200, 120]
@@ -31,21 +31,23 @@ test "each band is timed at her speed for its pattern, on top of the plain weave
 }
 
 test "a part of a minute counts as a minute" {
-  speck = Band { pattern: "zigzag", length_cm: 0.01, coverage_percent: 0.01 }
+  speck = Band { pattern: "zigzag", colors: ["red"], length_cm: 0.01, coverage_percent: 0.01 }
   expect labor_for(banded([speck])).patterns == [1]
   expect labor_for(plain_cloth(), Weaver { ..sample_weaver(), seam_cm_per_hour: 49.99 }).joining
     == 121
 }
 
 test "bands may fill the length, but not pass it" {
-  half = Band { pattern: "zigzag", length_cm: 25, count: 2 }
+  half = Band { pattern: "zigzag", colors: ["red"], length_cm: 25, count: 2 }
   expect labor_for(banded([half, half])).patterns == [1500, 1500]
   expect labor_for(banded([half, Band { ..half, length_cm: 25.01 }])) fails :bands_too_long
   expect labor_for(banded([Band { ..half, count: Int.max_value() }])) fails :bands_too_long
 }
 
 test "a pattern that she has no speed for is refused" {
-  expect labor_for(banded([Band { pattern: "deer", length_cm: 5 }])) fails :unknown_pattern("deer")
+  expect labor_for(banded([
+    Band { pattern: "deer", colors: ["red"], length_cm: 5 },
+  ])) fails :unknown_pattern("deer")
 }
 
 test "a total that would overflow is refused" {

@@ -1,7 +1,7 @@
 // What a member says about the textile that she wants to price.
 
 import ./exact
-import ./units { Count, Coverage, Density, Length, Minutes }
+import ./units { Allowance, Count, Coverage, Density, Length, Minutes, Surcharge }
 
 // The dimensions are those of the finished cloth. The warp runs along its length.
 pub data Piece {
@@ -9,6 +9,9 @@ pub data Piece {
   length_cm: Length,
   warp_threads_per_cm: Density,
   weft_rows_per_cm: Density,
+  warp_take_up_percent: Surcharge,  // how much longer a warp thread is than the cloth
+  extra_warp_cm: Allowance = 0,     // on each thread, for fringes and tying on
+  weft_color: Text,
   ground_color: Text,  // the warp wherever there's no stripe
   stripes: List<Stripe> = [],
   bands: List<Band> = [],
@@ -20,11 +23,15 @@ pub data Stripe { color: Text, width_cm: Length, count: Count = 1 }
 
 // A band of hand-inserted pattern, which runs across every panel.
 pub data Band {
-  pattern: Text,  // one of the patterns that the weaver has a speed for
+  pattern: Text,   // one of the patterns that the weaver has a speed for
+  colors: Colors,  // they share the band's yarn equally
   length_cm: Length,
   count: Count = 1,
+  strands: Count = 1,                // how many are laid in together in each row
   coverage_percent: Coverage = 100,  // how much of the band the pattern fills
 }
+
+pub type Colors = List<Text> where it.size > 0, "needs at least one color"
 
 pub fn Piece.has_room_for_bands(self) -> Bool {
   claim result == (@bands.sum(band => band.length_cm.units * band.count) <= @length_cm.units)

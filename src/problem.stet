@@ -5,6 +5,7 @@ pub type Problem =
   | stripe_too_thin(color: Text)
   | bands_too_long
   | unknown_pattern(pattern: Text)
+  | unknown_color(color: Text)
   | too_large
 
 pub Problem is Shown {
@@ -14,6 +15,7 @@ pub Problem is Shown {
       :stripe_too_thin(color) => "a stripe of \"{color}\" is narrower than one thread"
       :bands_too_long => "the bands add up to more than the piece's length"
       :unknown_pattern(pattern) => "the weaver has no speed for the pattern \"{pattern}\""
+      :unknown_color(color) => "the collective has no price for the yarn \"{color}\""
       :too_large => "the numbers are too large to price exactly"
     }
   }

@@ -1,5 +1,6 @@
 // Inputs that the tests share, with round numbers so that results can be checked by hand.
 
+import ./collective { Collective, YarnPrice }
 import ./piece { Piece }
 import ./weaver { Weaver }
 
@@ -9,6 +10,8 @@ pub fn plain_cloth() -> Piece {
     length_cm: 100,
     warp_threads_per_cm: 20,
     weft_rows_per_cm: 6,
+    warp_take_up_percent: 25,
+    weft_color: "white",
     ground_color: "white",
   }
 }
@@ -21,5 +24,16 @@ pub fn sample_weaver() -> Weaver {
     rows_per_hour: 100,
     seam_cm_per_hour: 50,
     pattern_cm2_per_hour: Map.of_pairs([("birds", 40), ("zigzag", 160)]),
+  }
+}
+
+pub fn sample_collective() -> Collective {
+  Collective {
+    yarn_waste_percent: 0,
+    yarns: Map.of_pairs([
+      ("white", YarnPrice { meters: 1000, price: 10 }),
+      ("red", YarnPrice { meters: 1000, price: 20 }),
+      ("blue", YarnPrice { meters: 300, price: 10 }),
+    ]),
   }
 }

@@ -1,0 +1,11 @@
+// The terms that the collective sets for all of its members.
+
+import ./units { Amount, Count, Surcharge }
+
+pub data Collective {
+  yarn_waste_percent: Surcharge,  // for ends, the weft's crimp and the thread in the seams
+  yarns: Map<Text, YarnPrice>,    // by color
+}
+
+// A skein, a cone or a pound: how long it is, and what it costs.
+pub data YarnPrice { meters: Count, price: Amount }
