@@ -19,6 +19,17 @@ pub fn scale_up(amount: Int, numerator: Int, denominator: Int) -> Int {
   amount.mul_div(numerator, denominator, :ceiling) else fail Problem.too_large
 }
 
+// The same, rounded down.
+pub fn scale_down(amount: Int, numerator: Int, denominator: Int) -> Int {
+  require denominator >= 1
+
+  claim if succeeds {
+    result * denominator <= amount * numerator < (result + 1) * denominator
+  }
+
+  amount.mul_div(numerator, denominator, :floor) else fail Problem.too_large
+}
+
 // Returns the amount with a percentage added, rounded up.
 pub fn increase(amount: Int, percent: Surcharge) -> Int {
   scale_up(amount, add(whole, percent.units), whole)

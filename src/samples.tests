@@ -29,6 +29,10 @@ pub fn sample_weaver() -> Weaver {
 
 pub fn sample_collective() -> Collective {
   Collective {
+    hourly_rate: 20,
+    share_percent: 20,
+    wholesale_markup_percent: 25,
+    retail_markup_percent: 100,
     yarn_waste_percent: 0,
     yarns: Map.of_pairs([
       ("white", YarnPrice { meters: 1000, price: 10 }),
