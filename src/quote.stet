@@ -1,0 +1,83 @@
+// The library's front door. `Quote.new` prices a piece, and the quote's `prices` split each sale.
+
+must only panic explicitly
+
+import ./collective { Collective }
+import ./labor { Labor }
+import ./panels { Panels }
+import ./piece { Piece }
+import ./prices { Channel, Prices }
+import ./problem { Problem }
+import ./threads { Threads }
+import ./units { Discount, Minutes }
+import ./weaver { Weaver }
+import ./yarn { Yarn }
+
+pub type Quote {
+  pub readonly panels: Panels,
+  pub readonly threads: Threads,
+  pub readonly yarn: Yarn,
+  pub readonly labor: Labor,
+  pub readonly minutes: Minutes,  // all of the labor
+  pub readonly prices: Prices,
+}
+
+pub fn Quote.new(piece: Piece, weaver: Weaver, collective: Collective) -> Quote fails Problem {
+  claim if succeeds {
+    every group in result.panels.groups { group.width <= weaver.max_panel_width_cm }
+  }
+
+  claim if succeeds {
+    result.panels.groups.sum(group => group.count * group.width.units) == piece.width_cm.units
+      and result.panels.groups.sum(group => group.count) == result.panels.count
+  }
+
+  claim if succeeds {
+    result.threads.by_color.sum(each => each.threads) == result.threads.total
+      and result.threads.total * 10_000 >= piece.width_cm.units * piece.warp_threads_per_cm.units
+  }
+
+  claim if succeeds {
+    labor.covers_the_work(result.labor, piece, weaver, result.panels.count, result.threads.total)
+      and result.minutes == labor.minutes_in(result.labor)
+  }
+
+  claim if succeeds {
+    yarn.covers_the_yarn(result.yarn, collective) and result.prices.yarn == result.yarn.cost
+  }
+
+  claim if succeeds {
+    prices.follows_the_terms(result.prices, result.minutes, collective)
+  }
+
+  layout = panels.divide(piece.width_cm, weaver.max_panel_width_cm)
+  warp = threads.count(piece)
+  materials = yarn.estimate(piece, warp, collective)
+  work = labor.estimate(piece, weaver, layout, warp.total)
+  minutes = work.total()
+  Quote {
+    panels: layout,
+    threads: warp,
+    yarn: materials,
+    labor: work,
+    minutes,
+    prices: Prices.new(materials.cost, minutes, collective),
+  }
+}
+
+// The harm that must never happen, from what a member enters to what she takes home: whatever the
+// discount, what's left of the buyer's money pays for her hours at the collective's rate.
+pub proof fn no_discount_underpays_her(
+  piece: Piece,
+  weaver: Weaver,
+  collective: Collective,
+  channel: Channel,
+  discount: Discount,
+) {
+  claim if Quote.new(piece, weaver, collective) returns quote {
+    if quote.prices.sell(channel, discount) returns sale {
+      sale.weaver.units == sale.price.units - sale.collective.units - quote.yarn.cost.units
+        and sale.weaver.units * 60 >= labor.minutes_in(quote.labor) * collective.hourly_rate.units
+    }
+  }
+}

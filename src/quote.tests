@@ -1,0 +1,199 @@
+import ./collective { YarnPrice }
+import ./piece { Band, Stripe }
+import ./samples { plain_cloth, sample_collective, sample_weaver }
+import ./units { Cm, Money, PerCm, PerHour, Percent }
+
+test "a cloth with a band of birds, priced by hand" {
+  band = Band { pattern: "birds", colors: ["red"], length_cm: 10 }
+  quote = Quote.new(Piece { ..plain_cloth(), bands: [band] }, sample_weaver(), sample_collective())
+  expect quote.panels.count == 2
+  expect quote.threads.total == 1600
+  expect quote.yarn.cost == 25.76  // 2,480 m of white and 48 m of red
+  expect quote.minutes == 39 * 60  // 2 to warp, 3 to set up, 12 to weave, 20 of birds and 2 to join
+  expect quote.prices.wage == 780
+  expect quote.prices.lowest == 1007.19
+  expect quote.prices.wholesale == 1258.99
+  expect quote.prices.retail == 2517.98
+}
+
+test "any inputs at all get a quote or a refusal" (
+  piece: Piece,
+  weaver: Weaver,
+  collective: Collective,
+) {
+  // Generated names seldom match, so these are given a price.
+  var stocked = copy collective
+  for color in [piece.ground_color, piece.weft_color] + piece.stripes.map(stripe => stripe.color) {
+    stocked.yarns[color] = YarnPrice { meters: 1000, price: 10 }
+  }
+
+  quote = Quote.new(piece, weaver, stocked) catch _ { return }
+  expect quote.prices.sell(:retail).weaver >= quote.prices.wage
+}
+
+// The rest compares the library with a plain model, on pieces that a weaver might really make.
+// Every number in a Job is in hundredths, apart from the counts.
+
+table Dye | meters: Int | centavos: Int {
+  white   | 3000        | 4550
+  red     | 700         | 1999
+  indigo  | 333         | 10_001
+}
+
+type Few = Int where 1 <= it <= 4
+type Narrow = Int where 20 <= it <= 1500
+type Wide = Int where 500 <= it <= 40_000
+type Dense = Int where 500 <= it <= 6000
+type Pace = Int where 100 <= it <= 200_000
+type Part = Int where 1 <= it <= 9999
+
+data Streak { dye: Dye, width: Narrow, count: Few }
+data Motif { dyes: (Dye, Dye?), length: Narrow, count: Few, strands: Few, coverage: Part }
+
+data Job {
+  width: Wide,
+  length: Wide,
+  limit: Wide,
+  threads: Dense,
+  rows: Dense,
+  take_up: Part,
+  extra: Narrow,
+  ground: Dye,
+  weft: Dye,
+  streaks: List<Streak>,
+  motifs: List<Motif>,
+  warping: Pace,
+  weaving: Pace,
+  brocading: Pace,
+  joining: Pace,
+  rate: Pace,
+  waste: Part,
+}
+
+fn Motif.dye_list(self) -> List<Dye> {
+  if @dyes.1 is some(second) { [@dyes.0, second] } else { [@dyes.0] }
+}
+
+fn Job.quote(self) -> Quote {
+  piece = Piece {
+    width_cm: Cm.units(@width),
+    length_cm: Cm.units(@length),
+    warp_threads_per_cm: PerCm.units(@threads),
+    weft_rows_per_cm: PerCm.units(@rows),
+    warp_take_up_percent: Percent.units(@take_up),
+    extra_warp_cm: Cm.units(@extra),
+    weft_color: @weft.name,
+    ground_color: @ground.name,
+    stripes: @streaks.map(streak => Stripe {
+      color: streak.dye.name,
+      width_cm: Cm.units(streak.width),
+      count: streak.count,
+    }),
+    bands: @motifs.map(motif => Band {
+      pattern: "birds",
+      colors: motif.dye_list().map(dye => Text(dye.name)),
+      length_cm: Cm.units(motif.length),
+      count: motif.count,
+      strands: motif.strands,
+      coverage_percent: Percent.units(motif.coverage),
+    }),
+    finishing_minutes: 25,
+  }
+
+  weaver = Weaver {
+    max_panel_width_cm: Cm.units(@limit),
+    warp_threads_per_hour: PerHour.units(@warping),
+    setup_minutes_per_panel: 70,
+    rows_per_hour: PerHour.units(@weaving),
+    seam_cm_per_hour: PerHour.units(@joining),
+    pattern_cm2_per_hour: Map.of_pairs([("birds", PerHour.units(@brocading))]),
+  }
+
+  var collective = Collective {
+    ..sample_collective(),
+    hourly_rate: Money.units(@rate),
+    yarn_waste_percent: Percent.units(@waste),
+  }
+
+  for dye in Dye.all {
+    collective.yarns[dye.name] = YarnPrice { meters: dye.meters, price: Money.units(dye.centavos) }
+  }
+
+  Quote.new(piece, weaver, collective)
+}
+
+fn up(amount: Int, divisor: Int) -> Int { (amount + divisor - 1) / divisor }
+
+fn Job.striped_width(self) -> Int { @streaks.sum(streak => streak.width * streak.count) }
+
+fn Job.width_of(self, dye: Dye) -> Int {
+  stripes = @streaks.filter(streak => streak.dye == dye).sum(streak => streak.width * streak.count)
+  if dye == @ground { stripes + @width - @striped_width() } else { stripes }
+}
+
+fn Job.minutes(self, panel_count: Int) -> Int {
+  var minutes = 25 + up(up(@width * @threads, 10_000) * 6000, @warping)
+  minutes += panel_count * 70
+  minutes += up(panel_count * up(@length * @rows, 10_000) * 6000, @weaving)
+  minutes += up((panel_count - 1) * @length * 60, @joining)
+  for motif in @motifs {
+    filled = @width * motif.length * motif.count * motif.coverage
+    minutes += up(filled * 60, @brocading * 1_000_000)
+  }
+
+  minutes
+}
+
+fn Job.meters_of(self, dye: Dye, warp_threads: Int) -> Int {
+  var length = warp_threads * (@length + up(@length * @take_up, 10_000) + @extra)
+  if dye == @weft { length += up(@length * @rows, 10_000) * @width }
+  for motif in @motifs {
+    passes = up(motif.length * @rows, 10_000) * motif.count * motif.strands
+    dyes = motif.dye_list()
+    share = up(passes * @width * motif.coverage, 10_000 * dyes.size)
+    length += share * dyes.count(other => other == dye)
+  }
+
+  up(length * (10_000 + @waste), 100_000_000)
+}
+
+fn expect_as_modeled(job: Job) {
+  quote = job.quote()
+  var panel_count = 1
+  while panel_count * job.limit < job.width { panel_count += 1 }
+  expect quote.panels.count == panel_count
+  expect quote.minutes == job.minutes(panel_count)
+  expect quote.prices.wage.units == up(job.minutes(panel_count) * job.rate, 60)
+
+  var cost = 0
+  for dye in Dye.all {
+    // Each color is within a thread of its exact part of the warp, and has a thread if it's a
+    // stripe.
+    count = quote.threads.by_color.filter(each => each.color == dye.name).sum(each => each.threads)
+    expect (count * job.width - quote.threads.total * job.width_of(dye)).abs() < job.width
+    if job.streaks.any(streak => streak.dye == dye) { expect count >= 1 }
+
+    meters = job.meters_of(dye, count)
+    expect quote.yarn.purchases.filter(each => each.color == dye.name).sum(each => each.meters)
+      == meters
+    cost += up(meters * dye.centavos, dye.meters)
+  }
+
+  expect quote.prices.yarn.units == cost
+}
+
+test "a piece is priced as the model says, and refused only if its design doesn't fit" (job: Job) {
+  banded_length = job.motifs.sum(motif => motif.length * motif.count)
+  if job.striped_width() > job.width {
+    expect job.quote() fails :stripes_too_wide
+  } else if banded_length > job.length {
+    expect job.quote() fails :bands_too_long
+  }
+
+  // A design that doesn't fit is then tried on a cloth that it fills exactly.
+  expect_as_modeled(Job {
+    ..job,
+    width: Wide.of(max(job.width, job.striped_width())) else return,
+    length: Wide.of(max(job.length, banded_length)) else return,
+  })
+}
