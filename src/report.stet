@@ -1,0 +1,98 @@
+// Lays out a quote as plain text, for a weaver to read.
+
+import unicode
+import ./piece { Piece }
+import ./prices { Channel, Prices, Sale }
+import ./quote { Quote }
+import ./units { Minutes }
+
+pub fn describe(piece: Piece, quote: Quote) -> Text {
+  [
+    panels_table(quote),
+    warp_table(quote),
+    yarn_table(quote),
+    work_table(piece, quote),
+    prices_table(quote.prices),
+    discounts_table(quote.prices),
+  ].join("\n")
+}
+
+pub fn describe_sale(sale: Sale) -> Text {
+  tabulate([sale_heading("Sale"), sale_row("agreed", sale)])
+}
+
+fn panels_table(quote: Quote) -> Text {
+  var rows: List<List<Text>> = [["Panels", "count"]]
+  for group in quote.panels.groups { rows.push(["  {group.width} cm wide", "{group.count}"]) }
+  tabulate(rows)
+}
+
+fn warp_table(quote: Quote) -> Text {
+  var rows: List<List<Text>> = [["Warp", "threads"]]
+  for each in quote.threads.by_color { rows.push(["  {each.color}", "{each.threads}"]) }
+  rows.push(["  total", "{quote.threads.total}"])
+  tabulate(rows)
+}
+
+fn yarn_table(quote: Quote) -> Text {
+  var rows: List<List<Text>> = [["Yarn", "meters", "cost"]]
+  for each in quote.yarn.purchases {
+    rows.push(["  {each.color}", "{each.meters}", "{each.cost}"])
+  }
+
+  rows.push(["  total", "", "{quote.yarn.cost}"])
+  tabulate(rows)
+}
+
+fn work_table(piece: Piece, quote: Quote) -> Text {
+  labor = quote.labor
+  var rows: List<List<Text>> = [
+    ["Work", "hours", "wage"],
+    ["  warping", hours(labor.warping)],
+    ["  loom setup", hours(labor.setup)],
+    ["  plain weave", hours(labor.weaving)],
+  ]
+
+  for i, band in piece.bands {
+    minutes = labor.patterns.get(i) else panic("the quote is for this piece")
+    rows.push(["  pattern: {band.pattern}", hours(minutes)])
+  }
+
+  rows.push(["  joining", hours(labor.joining)])
+  rows.push(["  finishing", hours(labor.finishing)])
+  rows.push(["  total", hours(quote.minutes), "{quote.prices.wage}"])
+  tabulate(rows)
+}
+
+fn prices_table(prices: Prices) -> Text {
+  var rows = List<List<Text>>()
+  rows.push(sale_heading("Prices"))
+  named = [("lowest", prices.lowest), ("wholesale", prices.wholesale), ("retail", prices.retail)]
+  for (name, price) in named {
+    sale = prices.sell_at(price) catch _ { panic("no quoted price is below the lowest") }
+    rows.push(sale_row(name, sale))
+  }
+
+  tabulate(rows)
+}
+
+fn discounts_table(prices: Prices) -> Text {
+  var rows: List<List<Text>> = [["Largest discount"]]
+  for channel in Channel.all {
+    rows.push(["  {channel.name}", "{prices.largest_discount(channel)}%"])
+  }
+
+  tabulate(rows)
+}
+
+fn sale_heading(title: Str) -> List<Text> { [title, "price", "yarn", "collective", "weaver"] }
+
+fn sale_row(name: Str, sale: Sale) -> List<Text> {
+  ["  {name}", "{sale.price}", "{sale.yarn}", "{sale.collective}", "{sale.weaver}"]
+}
+
+fn hours(minutes: Minutes) -> Text { "{minutes / 60}:{(minutes % 60).zero_pad(2)}" }
+
+fn tabulate(rows: [List<Text>]) -> Text {
+  unicode.format_table(rows, [:left, :right, :right, :right, :right])
+}
