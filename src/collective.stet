@@ -1,8 +1,9 @@
 // The terms that the collective sets for all of its members.
 
+import json { Json }
 import ./units { Amount, Count, Rate, Share, Surcharge }
 
-pub data Collective {
+pub data Collective is Json {
   hourly_rate: Rate,
   share_percent: Share,                 // of what the buyer pays
   wholesale_markup_percent: Surcharge,  // on the lowest price

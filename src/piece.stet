@@ -1,10 +1,11 @@
 // What a member says about the textile that she wants to price.
 
+import json { Json }
 import ./exact
 import ./units { Allowance, Count, Coverage, Density, Length, Minutes, Surcharge }
 
 // The dimensions are those of the finished cloth. The warp runs along its length.
-pub data Piece {
+pub data Piece is Json {
   width_cm: Length,
   length_cm: Length,
   warp_threads_per_cm: Density,

@@ -1,8 +1,9 @@
 // What a member says about her own loom and her own pace.
 
+import json { Json }
 import ./units { Length, Minutes, Speed }
 
-pub data Weaver {
+pub data Weaver is Json {
   max_panel_width_cm: Length,
   warp_threads_per_hour: Speed,
   setup_minutes_per_panel: Minutes,  // lashing on the warp and tying the heddle
