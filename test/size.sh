@@ -1,0 +1,44 @@
+#!/bin/sh
+# Runs the built program on a piece far larger than any real one: 100,000 stripes and 100,000 bands,
+# each of its own color, in a million panels.
+set -eu
+
+awk 'BEGIN {
+  n = 100000
+  printf "{\"width_cm\": %d, \"length_cm\": %d, \"warp_threads_per_cm\": 20.5,", n, n > "piece"
+  printf "\"weft_rows_per_cm\": 6, \"warp_take_up_percent\": 10," > "piece"
+  printf "\"weft_color\": \"c0\", \"ground_color\": \"c0\", \"stripes\": [" > "piece"
+  for (i = 0; i < n; i++) printf "%s{\"color\": \"c%d\", \"width_cm\": 1}", i ? "," : "", i > "piece"
+  printf "], \"bands\": [" > "piece"
+  for (i = 0; i < n; i++) {
+    printf "%s{\"pattern\": \"birds\", \"colors\": [\"c%d\"], \"length_cm\": 1}", i ? "," : "", i > "piece"
+  }
+  print "]}" > "piece"
+
+  printf "{\"hourly_rate\": 20, \"share_percent\": 10, \"wholesale_markup_percent\": 25," > "collective"
+  printf "\"retail_markup_percent\": 100, \"yarn_waste_percent\": 5, \"yarns\": {" > "collective"
+  for (i = 0; i < n; i++) printf "%s\"c%d\": {\"meters\": 1000, \"price\": 10}", i ? "," : "", i > "collective"
+  print "}}" > "collective"
+}'
+
+cat > weaver <<'END'
+{
+  "max_panel_width_cm": 0.1, "warp_threads_per_hour": 800, "setup_minutes_per_panel": 90,
+  "rows_per_hour": 100, "seam_cm_per_hour": 50, "pattern_cm2_per_hour": { "birds": 40 }
+}
+END
+
+"$PROGRAM" piece --weaver weaver --collective collective --discount 50 > out
+grep -Eq '^  0.10 cm wide +1000000$' out
+grep -Eq '^  total +2050000$' out
+[ "$(grep -Ec '^  pattern: birds +2500:00$' out)" = 100000 ]
+
+# Each color has 20.5 threads' worth of width, and the printed counts still add up.
+[ "$(awk '/^Yarn/ { exit } /^  c[0-9]/ { sum += $2 } END { print sum }' out)" = 2050000 ]
+
+# A quote that couldn't be written isn't reported as a success.
+if [ -c /dev/full ]; then
+  code=0
+  "$PROGRAM" piece --weaver weaver --collective collective > /dev/full 2> err || code=$?
+  [ "$code" = 3 ]
+fi
