@@ -8,6 +8,8 @@ import ./threads { Threads }
 import ./units { Amount, Money, whole }
 
 // Lengths are in hundredths of a centimeter until they're bought.
+type Stretch = Int where it >= 0
+
 const meter = 100 * 100
 
 pub data Purchase { color: Text, meters: Int, cost: Amount }
@@ -40,7 +42,7 @@ pub fn estimate(piece: Piece, threads: Threads, collective: Collective) -> Yarn 
 }
 
 // The piece pays for the meters that it uses, and not for whole skeins.
-fn buy(color: Str, length: Int, collective: Collective) -> Purchase {
+fn buy(color: Str, length: Stretch, collective: Collective) -> Purchase {
   claim if succeeds { is_paid_for(result, collective) }
 
   listed = collective.yarns.get(color) else fail Problem.unknown_color(color)
@@ -49,8 +51,8 @@ fn buy(color: Str, length: Int, collective: Collective) -> Purchase {
   Purchase { color, meters, cost }
 }
 
-fn lengths_by_color(piece: Piece, threads: Threads) -> Map<Text, Int> {
-  var lengths = Map<Text, Int>()
+fn lengths_by_color(piece: Piece, threads: Threads) -> Map<Text, Stretch> {
+  var lengths = Map<Text, Stretch>()
   woven = exact.increase(piece.length_cm.units, piece.warp_take_up_percent)
   thread_length = exact.add(woven, piece.extra_warp_cm.units)
   for each in threads.by_color {
@@ -69,13 +71,13 @@ fn lengths_by_color(piece: Piece, threads: Threads) -> Map<Text, Int> {
   lengths
 }
 
-fn pattern_length(band: Band, piece: Piece) -> Int {
+fn pattern_length(band: Band, piece: Piece) -> Stretch {
   rows = exact.multiply(count_across(band.length_cm, piece.weft_rows_per_cm), band.count)
   if_solid = exact.multiply(piece.width_cm.units, exact.multiply(rows, band.strands))
   exact.scale_up(if_solid, band.coverage_percent.units, whole)
 }
 
-fn add_length(edit lengths: Map<Text, Int>, color: Str, length: Int) {
+fn add_length(edit lengths: Map<Text, Stretch>, color: Str, length: Stretch) {
   edit total = lengths.get_or_insert(color, 0)
   total = exact.add(total, length)
 }
