@@ -17,3 +17,21 @@
 5. Every centavo of a sale goes to the yarn, the collective or the weaver.
 6. The largest discount that's quoted can be given, and no larger one can.
 7. No yarn and no pattern is priced at nothing because its price or its speed is missing.
+
+## Other rules
+- A piece gets the fewest panels that fit, as even as they can be to 0.01 cm. They meet selvedge to
+  selvedge, so a seam takes no width, and each seam is as long as the piece.
+- Threads, rows, each task's minutes, each color's meters and its cost, the wage and the markups are
+  rounded up. The collective's share and the amount of a discount are rounded down.
+- Threads are shared among the colors by width. Those left over go to the colors that lost the most
+  in rounding, and in a tie to the earlier stripe's color, with the ground last.
+- A piece is refused if its stripes are wider than it is, if its bands are longer than it is, or if
+  a stripe is narrower than one thread.
+- A row of plain weave takes the same time in a narrow panel as in a wide one.
+- A piece pays for the meters that it uses, and not for whole skeins.
+- Colors and patterns are matched by their exact spelling, capitals and accents included.
+- The largest discount is the largest, in steps of 0.01%, that's affordable before any rounding. It
+  may stop a little above the lowest price, which can still be offered as a price.
+- A discount that's too large is refused, and is never cut down to fit.
+- A field that's unknown or repeated in a file is refused, as is a third decimal place.
+- No size or price has an upper limit, but a piece whose arithmetic would overflow is refused.

@@ -1,4 +1,76 @@
 # Fair Price for Handweaving
 
-A library that prices a backstrap-woven textile, with a small command that drives it.
-SPEC.md has the brief, and NOTES.md has the rules.
+A library that prices a backstrap-woven textile from its panels, threads and patterned bands, and
+protects the weaver's pay through markups and discounts. A small command drives it.
+
+Her **wage** is her hours at the collective's rate. In each sale the collective takes its percentage,
+the yarn is repaid, and she gets the rest. The **lowest price** is the one that leaves her just her
+wage. Wholesale is a markup on that, retail is a markup on wholesale, and no sale may go below the
+lowest price. NOTES.md has the open questions and the finer rules.
+
+## The command
+Build it with `stet build`, and then:
+
+    tmp/main examples/huipil.json --weaver examples/weaver.json --collective examples/collective.json
+
+It prints the panels, the threads and yarn by color, the hours for each task, and then:
+
+    Prices         price   yarn  collective   weaver
+      lowest     1938.72  65.15      232.64  1640.93
+      wholesale  2229.53  65.15      267.54  1896.84
+      retail     3567.25  65.15      428.07  3074.03
+
+    Largest discount
+      wholesale       13.04%
+      retail          45.65%
+
+To see who gets what in one sale, add `--discount 20` (off retail), `--discount 10 --wholesale` or
+`--offer 2500`. It exits with 1 if that sale would underpay her, with 2 for a mistake in the input,
+and with 3 if the quote couldn't be written.
+
+Copy the three files in examples/ and put in your own figures, since theirs are made up.
+
+| File | Field | Meaning |
+|-|-|-|
+| Piece | `width_cm`, `length_cm` | Finished size. The warp runs along the length |
+| | `warp_threads_per_cm`, `weft_rows_per_cm` | Density of the finished cloth |
+| | `warp_take_up_percent` | How much longer a warp thread is than the cloth |
+| | `ground_color`, `weft_color` | The warp where there's no stripe, and the plain weft |
+| | `stripes` (optional) | Each has a `color`, a `width_cm` and a `count` (1) |
+| | `bands` (optional) | Each crosses the whole width, and has a `pattern`, `colors` that share its yarn equally, a `length_cm`, a `count` (1), `strands` in each row (1) and a `coverage_percent` (100) |
+| | `extra_warp_cm` (0), `finishing_minutes` (0) | Fringe on each thread, and time for washing, knotting or a neckline |
+| Weaver | `max_panel_width_cm` | The widest finished panel that she weaves |
+| | `warp_threads_per_hour`, `setup_minutes_per_panel`, `rows_per_hour`, `seam_cm_per_hour` | Her pace at warping, setting up the loom, plain weave and joining |
+| | `pattern_cm2_per_hour` (optional) | By pattern, the area that she fills in an hour. This time is added to the plain weave's |
+| Collective | `hourly_rate`, `share_percent` | Her rate, and its share of what the buyer pays |
+| | `wholesale_markup_percent`, `retail_markup_percent` | On the lowest price, and on the wholesale price |
+| | `yarns`, `yarn_waste_percent` | By color, the `meters` in a skein and its `price`, and an allowance for waste |
+
+## The library
+Start from [examples/runner.stet](examples/runner.stet), which is a whole program.
+
+- `Quote.new(piece, weaver, collective)`, in src/quote.stet, gives the `panels`, `threads`, `yarn`,
+  `labor` and `prices`, or fails with a `Problem`.
+- The prices, in src/prices.stet, have `wage`, `lowest`, `wholesale`, `retail` and
+  `largest_discount(:retail)`.
+- Their `sell(:retail, 30)` and `sell_at(2500)` split a sale, or fail with `Unaffordable`.
+
+## What's proved, and what's tested
+Proved, for every quote that the library gives:
+- No discount or agreed price leaves the weaver less than her hours at the collective's rate.
+- Those hours are enough, at her stated speeds, to warp, set up, weave, pattern, join and finish.
+- No panel is wider than her limit, the panels add up to the piece's width, and fewer wouldn't do.
+- Thread counts are whole numbers, and the counts by color add up to the total.
+- The yarn's cost pays for every meter that's listed, at the collective's prices.
+- The yarn, the collective's share and her pay add up to exactly what the buyer pays.
+- The markups are the collective's, to the centavo.
+- A price is refused only if it would underpay her. Every discount up to the largest is given, and
+  a larger one would go below the lowest price before rounding.
+- The arithmetic never overflows.
+
+Only tested, with examples and against a plain model: how many meters of each color a piece takes,
+which color gets which threads, that the hours aren't overstated, and that a sound piece is never
+refused. Reading the files and printing the report are tested with examples.
+
+Checked at run time: the range of each number as it's read, and three internal assumptions, which
+are the `panic` calls in src/threads.stet and src/report.stet.
