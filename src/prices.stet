@@ -81,6 +81,9 @@ fn lowest_price(costs: Count, share: Share) -> Count {
 }
 
 pub fn Prices.list_price(self, channel: Channel) -> Amount {
+  // The claims about discounts rest on this function, so it has one of its own.
+  claim result == if channel is :retail { @retail } else { @wholesale }
+
   match channel {
     :wholesale => @wholesale
     :retail => @retail

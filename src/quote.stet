@@ -30,6 +30,7 @@ pub fn Quote.new(piece: Piece, weaver: Weaver, collective: Collective) -> Quote 
   claim if succeeds {
     result.panels.groups.sum(group => group.count * group.width.units) == piece.width_cm.units
       and result.panels.groups.sum(group => group.count) == result.panels.count
+      and (result.panels.count - 1) * weaver.max_panel_width_cm.units < piece.width_cm.units
   }
 
   claim if succeeds {
