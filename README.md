@@ -54,6 +54,7 @@ Start from [examples/runner.stet](examples/runner.stet), which is a whole progra
 - The prices, in src/prices.stet, have `wage`, `lowest`, `wholesale`, `retail` and
   `largest_discount(:retail)`.
 - Their `sell(:retail, 30)` and `sell_at(2500)` split a sale, or fail with `Unaffordable`.
+- `describe(quote)` and `describe_sale(sale)`, in src/report.stet, lay them out as text.
 
 ## What's proved, and what's tested
 Proved, for every quote that the library gives:
@@ -66,11 +67,10 @@ Proved, for every quote that the library gives:
 - The markups are the collective's, to the centavo.
 - A price is refused only if it would underpay her. Every discount up to the largest is given, and
   a larger one would go below the lowest price before rounding.
-- The arithmetic never overflows.
+- The arithmetic never overflows, and neither making a quote nor laying it out can panic.
 
 Only tested, with examples and against a plain model: how many meters of each color a piece takes,
 which color gets which threads, that the hours aren't overstated, and that a sound piece is never
 refused. Reading the files and printing the report are tested with examples.
 
-Checked at run time: the range of each number as it's read, and three internal assumptions, which
-are the `panic` calls in src/threads.stet and src/report.stet.
+Checked at run time: the range of each number as it's read.

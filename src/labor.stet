@@ -7,12 +7,14 @@ import ./problem { Problem }
 import ./units { Count, Minutes, Speed, whole }
 import ./weaver { Weaver }
 
+pub data BandTime { pattern: Text, minutes: Minutes }
+
 // The minutes for each task. `patterns` has an entry for each of the piece's bands, in order.
 pub data Labor {
   warping: Minutes,
   setup: Minutes,
   weaving: Minutes,
-  patterns: List<Minutes>,
+  patterns: List<BandTime>,
   joining: Minutes,
   finishing: Minutes,
 }
@@ -21,7 +23,7 @@ pub spec fn minutes_in(labor: Labor) -> Int {
   labor.warping
     + labor.setup
     + labor.weaving
-    + labor.patterns.sum()
+    + labor.patterns.sum(band => band.minutes)
     + labor.joining
     + labor.finishing
 }
@@ -34,7 +36,7 @@ pub fn Labor.total(self) -> Minutes {
     total = exact.add(total, minutes)
   }
 
-  for minutes in @patterns { total = exact.add(total, minutes) }
+  for band in @patterns { total = exact.add(total, band.minutes) }
   total
 }
 
@@ -43,10 +45,11 @@ spec fn is_enough(minutes: Int, work: Int, per_hour: Int) -> Bool {
   minutes * per_hour >= work * 60
 }
 
-spec fn is_enough_for_band(minutes: Int, band: Band, piece: Piece, weaver: Weaver) -> Bool {
+spec fn is_enough_for_band(time: BandTime, band: Band, piece: Piece, weaver: Weaver) -> Bool {
   speed = weaver.pattern_cm2_per_hour.get(band.pattern) else return false
   area = piece.width_cm.units * band.length_cm.units * band.count
-  is_enough(minutes, area * band.coverage_percent.units, speed.units * 100 * 10_000)
+  time.pattern == band.pattern
+    and is_enough(time.minutes, area * band.coverage_percent.units, speed.units * 100 * 10_000)
 }
 
 // Whether she can really do each task in the time that she's paid for.
@@ -82,20 +85,21 @@ pub fn estimate(piece: Piece, weaver: Weaver, panels: Panels, thread_count: Coun
     warping: minutes_for(thread_count, 1, weaver.warp_threads_per_hour),
     setup: exact.multiply(weaver.setup_minutes_per_panel, panels.count),
     weaving: minutes_for(rows, 1, weaver.rows_per_hour),
-    patterns: piece.bands.map(band => band_minutes(band, piece, weaver)),
+    patterns: piece.bands.map(band => time_band(band, piece, weaver)),
     joining: minutes_for(seam_length, 100, weaver.seam_cm_per_hour),
     finishing: piece.finishing_minutes,
   }
 }
 
-fn band_minutes(band: Band, piece: Piece, weaver: Weaver) -> Minutes {
+fn time_band(band: Band, piece: Piece, weaver: Weaver) -> BandTime {
   claim if succeeds { is_enough_for_band(result, band, piece, weaver) }
 
   speed =
     weaver.pattern_cm2_per_hour.get(band.pattern) else fail Problem.unknown_pattern(band.pattern)
   length = exact.multiply(band.length_cm.units, band.count)
   area = exact.multiply(piece.width_cm.units, length)
-  minutes_for(exact.multiply(area, band.coverage_percent.units), 100 * 100 * whole, speed)
+  minutes = minutes_for(exact.multiply(area, band.coverage_percent.units), 100 * 100 * whole, speed)
+  BandTime { pattern: band.pattern, minutes }
 }
 
 // The time for `work` ÷ `scale` of whatever the speed measures, rounded up to a whole minute.

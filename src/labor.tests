@@ -7,6 +7,10 @@ fn labor_for(piece: Piece, weaver: Weaver = sample_weaver()) -> Labor {
 
 fn banded(bands: [Band]) -> Piece { Piece { ..plain_cloth(), bands } }
 
+fn minutes_by_band(bands: [Band]) -> List<Minutes> {
+  labor_for(banded(bands)).patterns.map(band => band.minutes)
+}
+
 test "two panels are each set up and woven, and then joined" {
   labor = labor_for(Piece { ..plain_cloth(), finishing_minutes: 45 })
   expect labor
@@ -26,20 +30,21 @@ test "each band is timed at her speed for its pattern, on top of the plain weave
     Band { pattern: "zigzag", colors: ["red"], length_cm: 2, count: 4, coverage_percent: 50 },
   ]))
 
-  expect labor.patterns == [1200, 120]
+  expect labor.patterns
+    == [BandTime { pattern: "birds", minutes: 1200 }, BandTime { pattern: "zigzag", minutes: 120 }]
   expect labor.total() == labor_for(plain_cloth()).total() + 1320
 }
 
 test "a part of a minute counts as a minute" {
   speck = Band { pattern: "zigzag", colors: ["red"], length_cm: 0.01, coverage_percent: 0.01 }
-  expect labor_for(banded([speck])).patterns == [1]
+  expect minutes_by_band([speck]) == [1]
   expect labor_for(plain_cloth(), Weaver { ..sample_weaver(), seam_cm_per_hour: 49.99 }).joining
     == 121
 }
 
 test "bands may fill the length, but not pass it" {
   half = Band { pattern: "zigzag", colors: ["red"], length_cm: 25, count: 2 }
-  expect labor_for(banded([half, half])).patterns == [1500, 1500]
+  expect minutes_by_band([half, half]) == [1500, 1500]
   expect labor_for(banded([half, Band { ..half, length_cm: 25.01 }])) fails :bands_too_long
   expect labor_for(banded([Band { ..half, count: Int.max_value() }])) fails :bands_too_long
 }

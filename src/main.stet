@@ -51,7 +51,7 @@ fn requested_sale(options: Options, prices: Prices) -> Sale? {
 fn run(options: Options) -> Text {
   piece = load<Piece>(options.piece)
   quote = Quote.new(piece, load<Weaver>(options.weaver), load<Collective>(options.collective))
-  text = report.describe(piece, quote)
+  text = report.describe(quote)
   sale = requested_sale(options, quote.prices) else return text
   "{text}\n{report.describe_sale(sale)}"
 }

@@ -23,6 +23,7 @@ pub type Quote {
 }
 
 pub fn Quote.new(piece: Piece, weaver: Weaver, collective: Collective) -> Quote fails Problem {
+  claim never panics
   claim if succeeds {
     every group in result.panels.groups { group.width <= weaver.max_panel_width_cm }
   }

@@ -1,23 +1,26 @@
 // Lays out a quote as plain text, for a weaver to read.
 
 import unicode
-import ./piece { Piece }
 import ./prices { Channel, Prices, Sale }
 import ./quote { Quote }
 import ./units { Minutes }
 
-pub fn describe(piece: Piece, quote: Quote) -> Text {
+pub fn describe(quote: Quote) -> Text {
+  claim never panics
+
   [
     panels_table(quote),
     warp_table(quote),
     yarn_table(quote),
-    work_table(piece, quote),
+    work_table(quote),
     prices_table(quote.prices),
     discounts_table(quote.prices),
   ].join("\n")
 }
 
 pub fn describe_sale(sale: Sale) -> Text {
+  claim never panics
+
   tabulate([sale_heading("Sale"), sale_row("agreed", sale)])
 }
 
@@ -44,7 +47,7 @@ fn yarn_table(quote: Quote) -> Text {
   tabulate(rows)
 }
 
-fn work_table(piece: Piece, quote: Quote) -> Text {
+fn work_table(quote: Quote) -> Text {
   labor = quote.labor
   var rows: List<List<Text>> = [
     ["Work", "hours", "wage"],
@@ -53,9 +56,8 @@ fn work_table(piece: Piece, quote: Quote) -> Text {
     ["  plain weave", hours(labor.weaving)],
   ]
 
-  for i, band in piece.bands {
-    minutes = labor.patterns.get(i) else panic("the quote is for this piece")
-    rows.push(["  pattern: {band.pattern}", hours(minutes)])
+  for band in labor.patterns {
+    rows.push(["  pattern: {band.pattern}", hours(band.minutes)])
   }
 
   rows.push(["  joining", hours(labor.joining)])

@@ -1,5 +1,10 @@
-import ./piece { Band, Stripe }
+import ./piece { Band, Piece, Stripe }
 import ./samples { plain_cloth, sample_collective, sample_weaver }
+import ./weaver { Weaver }
+
+fn report_for(piece: Piece, weaver: Weaver = sample_weaver()) -> Text {
+  describe(Quote.new(piece, weaver, sample_collective()))
+}
 
 test "a report shows the plan, the costs and who gets what" {
   piece = Piece {
@@ -9,7 +14,7 @@ test "a report shows the plan, the costs and who gets what" {
     finishing_minutes: 6,
   }
 
-  expect describe(piece, Quote.new(piece, sample_weaver(), sample_collective())) == """
+  expect report_for(piece) == """
     Panels           count
       40.00 cm wide      2
 
@@ -43,6 +48,16 @@ test "a report shows the plan, the costs and who gets what" {
       retail          60.00%
 
     """
+}
+
+test "a report lists the bands that were priced, each beside its own hours" {
+  birds = Band { pattern: "birds", colors: ["red"], length_cm: 10 }
+  bands = [birds, Band { ..birds, pattern: "zigzag" }, Band { ..birds, length_cm: 1 }]
+  expect report_for(Piece { ..plain_cloth(), bands })
+      .lines()
+      .filter(line => line.contains("pattern"))
+    == ["  pattern: birds   20:00", "  pattern: zigzag   5:00", "  pattern: birds    2:00"]
+  expect not report_for(plain_cloth()).contains("pattern")
 }
 
 test "a sale shows who gets what" {
