@@ -60,6 +60,16 @@ test "a report lists the bands that were priced, each beside its own hours" {
   expect not report_for(plain_cloth()).contains("pattern")
 }
 
+test "panels of two widths each get a line, and the wider comes first" {
+  weaver = Weaver { ..sample_weaver(), max_panel_width_cm: 42 }
+  (panels, _) = report_for(Piece { ..plain_cloth(), width_cm: 84.01 }, weaver).cut_text("\n\n")
+  expect panels == """
+    Panels           count
+      28.01 cm wide      1
+      28.00 cm wide      2
+    """
+}
+
 test "a sale shows who gets what" {
   expect describe_sale(Prices.new(40, 600, sample_collective()).sell_at(500)) == """
     Sale       price   yarn  collective  weaver
