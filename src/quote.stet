@@ -6,10 +6,10 @@ import ./collective { Collective }
 import ./labor { Labor }
 import ./panels { Panels }
 import ./piece { Piece }
-import ./prices { Channel, Prices }
+import ./prices { Channel, Prices, Sale }
 import ./problem { Problem }
 import ./threads { Threads }
-import ./units { Discount, Minutes }
+import ./units { Amount, Discount, Minutes }
 import ./weaver { Weaver }
 import ./yarn { Yarn }
 
@@ -67,8 +67,13 @@ pub fn Quote.new(piece: Piece, weaver: Weaver, collective: Collective) -> Quote 
   }
 }
 
-// The harm that must never happen, from what a member enters to what she takes home: whatever the
-// discount, what's left of the buyer's money pays for her hours at the collective's rate.
+// Whether she gets all that's left of the buyer's money, and that pays for her hours at the rate.
+spec fn pays_her_hours(sale: Sale, quote: Quote, collective: Collective) -> Bool {
+  sale.weaver.units == sale.price.units - sale.collective.units - quote.yarn.cost.units
+    and sale.weaver.units * 60 >= labor.minutes_in(quote.labor) * collective.hourly_rate.units
+}
+
+// The harm that must never happen, from what a member enters to what she takes home.
 pub proof fn no_discount_underpays_her(
   piece: Piece,
   weaver: Weaver,
@@ -77,9 +82,27 @@ pub proof fn no_discount_underpays_her(
   discount: Discount,
 ) {
   claim if Quote.new(piece, weaver, collective) returns quote {
-    if quote.prices.sell(channel, discount) returns sale {
-      sale.weaver.units == sale.price.units - sale.collective.units - quote.yarn.cost.units
-        and sale.weaver.units * 60 >= labor.minutes_in(quote.labor) * collective.hourly_rate.units
+    if quote.prices.sell(channel, discount) returns sale { pays_her_hours(sale, quote, collective) }
+  }
+}
+
+// The same for a price that's agreed with the buyer. Nor does she lose a sale that would pay her.
+pub proof fn no_agreed_price_underpays_her(
+  piece: Piece,
+  weaver: Weaver,
+  collective: Collective,
+  price: Amount,
+) {
+  spec share = price.units * collective.share_percent.units / 10_000
+
+  claim if Quote.new(piece, weaver, collective) returns quote {
+    if quote.prices.sell_at(price) returns sale {
+      sale.price == price
+        and sale.collective.units == share
+        and pays_her_hours(sale, quote, collective)
+    } else {
+      (price.units - share - quote.yarn.cost.units) * 60
+        < labor.minutes_in(quote.labor) * collective.hourly_rate.units
     }
   }
 }
