@@ -25,6 +25,8 @@
   rounded up. The collective's share and the amount of a discount are rounded down.
 - Threads are shared among the colors by width. Those left over go to the colors that lost the most
   in rounding, and in a tie to the earlier stripe's color, with the ground last.
+- If the stripes leave less than one thread of ground, the ground may get 0 threads. It's still
+  listed, and still needs a price. If they leave no ground, it needs none.
 - A piece is refused if its stripes are wider than it is, if its bands are longer than it is, or if
   a stripe is narrower than one thread.
 - A row of plain weave takes the same time in a narrow panel as in a wide one.

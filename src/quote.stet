@@ -36,7 +36,9 @@ pub fn Quote.new(piece: Piece, weaver: Weaver, collective: Collective) -> Quote 
 
   claim if succeeds {
     result.threads.by_color.sum(each => each.threads) == result.threads.total
-      and result.threads.total * 10_000 >= piece.width_cm.units * piece.warp_threads_per_cm.units
+      and result.threads.total
+        == (piece.width_cm.units * piece.warp_threads_per_cm.units).ceil_div(10_000)
+      and threads.follows_the_stripes(result.threads, piece)
   }
 
   claim if succeeds {

@@ -1,16 +1,66 @@
 // Counts the warp threads of each color.
 
 import decimal
-import ./piece { Piece, count_across }
+import ./piece { Piece, Stripe, count_across }
 import ./problem { Problem }
-import ./units { Count }
+import ./units { Count, Density }
 
 pub data ColorCount { color: Text, threads: Int } where threads >= 0
 
 // The colors are in the order of their first stripes, and the ground follows if it has no stripe.
 pub data Threads { total: Count, by_color: List<ColorCount> }
 
+spec fn width_of_stripes(stripes: [Stripe]) -> Int {
+  stripes.sum(stripe => stripe.width_cm.units * stripe.count)
+}
+
+spec fn striped_width_of(color: Str, stripes: [Stripe]) -> Int {
+  stripes.sum(stripe => if stripe.color == color {
+    stripe.width_cm.units * stripe.count
+  } else {
+    0
+  })
+}
+
+// How much of the piece's width has this color, in hundredths of a centimeter.
+spec fn width_of(color: Str, piece: Piece) -> Int {
+  ground = piece.width_cm.units - width_of_stripes(piece.stripes)
+  striped_width_of(color, piece.stripes) + if color == piece.ground_color { ground } else { 0 }
+}
+
+// Whether the count is less than one thread from the color's exact part of the total.
+spec fn is_in_proportion(each: ColorCount, total: Int, piece: Piece) -> Bool {
+  width = piece.width_cm.units
+  (each.threads - 1) * width < total * width_of(each.color, piece) < (each.threads + 1) * width
+}
+
+// Whether the warp's colors, and no others, are listed once each with their part of the threads.
+pub spec fn follows_the_stripes(threads: Threads, piece: Piece) -> Bool {
+  listed = threads.by_color
+  (every color: Text {
+    if width_of(color, piece) > 0 {
+      any each in listed { each.color == color }
+    }
+  })
+    and (every i, each in listed {
+      every j in 0..i { listed[j].color != each.color }
+    })
+    and every each in listed {
+      width_of(each.color, piece) > 0 and is_in_proportion(each, threads.total, piece)
+    }
+}
+
+spec fn holds_a_thread(stripe: Stripe, density: Density) -> Bool {
+  stripe.width_cm.units * density.units >= 10_000
+}
+
+pub spec fn stripes_fit(piece: Piece) -> Bool {
+  width_of_stripes(piece.stripes) <= piece.width_cm.units
+    and every stripe in piece.stripes { holds_a_thread(stripe, piece.warp_threads_per_cm) }
+}
+
 pub fn count(piece: Piece) -> Threads {
+  claim if succeeds { stripes_fit(piece) and follows_the_stripes(result, piece) }
   claim if succeeds { result.by_color.sum(each => each.threads) == result.total }
   claim if succeeds {
     result.total == count_across(piece.width_cm, piece.warp_threads_per_cm)
@@ -29,12 +79,26 @@ pub fn count(piece: Piece) -> Threads {
 
 // In hundredths of a centimeter.
 fn widths_by_color(piece: Piece) -> Map<Text, Int> {
-  claim if succeeds { result.values().sum() == piece.width_cm.units }
+  claim if succeeds {
+    stripes_fit(piece) and result.values().sum() == piece.width_cm.units
+  }
+
+  claim if succeeds {
+    every color: Text { (result.get(color) else 0) == width_of(color, piece) }
+  }
+
+  claim if succeeds {
+    every _, width in result { width > 0 }
+  }
 
   var widths = Map<Text, Int>(), ground = piece.width_cm.units
-  for stripe in piece.stripes {
+  for at, stripe in piece.stripes {
     invariant ground >= 0 and widths.values().sum() + ground == piece.width_cm.units
-    invariant every _, width in widths { 0 <= width <= piece.width_cm.units - ground }
+    invariant every _, width in widths { 0 < width <= piece.width_cm.units - ground }
+    invariant ground == piece.width_cm.units - width_of_stripes(piece.stripes[..at])
+    invariant every color: Text {
+      (widths.get(color) else 0) == striped_width_of(color, piece.stripes[..at])
+    }
 
     if i128(stripe.width_cm.units) * piece.warp_threads_per_cm.units < 10_000 {
       fail Problem.stripe_too_thin(stripe.color)
@@ -49,4 +113,37 @@ fn widths_by_color(piece: Piece) -> Map<Text, Int> {
 
   if ground > 0 { widths.get_or_insert(piece.ground_color, 0) += ground }
   widths
+}
+
+spec fn stripe_count_of(color: Str, stripes: [Stripe]) -> Int {
+  stripes.sum(stripe => if stripe.color == color { stripe.count } else { 0 })
+}
+
+// Rounding never loses a stripe: a color has at least one thread for each of its stripes.
+pub proof fn every_stripe_can_be_warped(piece: Piece, color: Str) {
+  spec stripe_count = stripe_count_of(color, piece.stripes)
+
+  claim if count(piece) returns threads {
+    stripe_count == 0
+      or any each in threads.by_color { each.color == color and each.threads >= stripe_count }
+  }
+
+  stripes_hold_a_thread_each(color, piece.stripes, piece.warp_threads_per_cm)
+  if count(piece) returns threads {
+    prove stripe_count >= 0
+    prove width_of(color, piece) >= striped_width_of(color, piece.stripes) >= 0
+    prove width_of(color, piece) * piece.warp_threads_per_cm.units >= stripe_count * 10_000
+    prove threads.total * 10_000 >= piece.width_cm.units * piece.warp_threads_per_cm.units
+    prove threads.total * width_of(color, piece) >= stripe_count * piece.width_cm.units
+    prove stripe_count == 0 or width_of(color, piece) > 0
+    prove every each in threads.by_color {
+      if each.color == color { each.threads >= stripe_count }
+    }
+  }
+}
+
+proof fn stripes_hold_a_thread_each(color: Str, stripes: [Stripe], density: Density) {
+  claim if every stripe in stripes { holds_a_thread(stripe, density) } {
+    striped_width_of(color, stripes) * density.units >= stripe_count_of(color, stripes) * 10_000
+  }
 }

@@ -36,6 +36,23 @@ test "a thread that's left over goes to the first of the colors that tie" {
   expect counts(piece) == [("red", 11), ("blue", 10), ("white", 10)]
 }
 
+test "threads that are left over go to the colors that lost the most in rounding" {
+  // The exact parts are 20.6, 20.8, 20.2 and 1,538.4 threads.
+  red = Stripe { color: "red", width_cm: 1.03 }
+  blue = Stripe { color: "blue", width_cm: 1.04 }
+  gold = Stripe { color: "gold", width_cm: 1.01 }
+  expect counts(striped([gold, red, blue]))
+    == [("gold", 20), ("red", 21), ("blue", 21), ("white", 1538)]
+  expect counts(striped([gold])) == [("gold", 20), ("white", 1580)]
+}
+
+test "a ground that's narrower than one thread may get none" {
+  expect counts(striped([Stripe { color: "red", width_cm: 79.99 }]))
+    == [("red", 1600), ("white", 0)]
+  expect counts(striped([Stripe { color: "red", width_cm: 79.95 }]))
+    == [("red", 1599), ("white", 1)]
+}
+
 test "a stripe has to be at least one thread wide" {
   expect counts(striped([Stripe { color: "red", width_cm: 0.05 }])) == [("red", 1), ("white", 1599)]
   expect counts(striped([Stripe { color: "red", width_cm: 0.04 }])) fails :stripe_too_thin("red")
