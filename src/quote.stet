@@ -47,7 +47,8 @@ pub fn Quote.new(piece: Piece, weaver: Weaver, collective: Collective) -> Quote 
   }
 
   claim if succeeds {
-    yarn.covers_the_yarn(result.yarn, collective) and result.prices.yarn == result.yarn.cost
+    yarn.covers_the_yarn(result.yarn, piece, result.threads, collective)
+      and result.prices.yarn == result.yarn.cost
   }
 
   claim if succeeds {

@@ -4,8 +4,8 @@ import ./collective { Collective }
 import ./exact
 import ./piece { Band, Piece, count_across }
 import ./problem { Problem }
-import ./threads { Threads }
-import ./units { Amount, Money, whole }
+import ./threads { ColorCount, Threads }
+import ./units { Amount, Length, Money, whole }
 
 // Lengths are in hundredths of a centimeter until they're bought.
 type Stretch = Int where it >= 0
@@ -17,19 +17,67 @@ pub data Purchase { color: Text, meters: Int, cost: Amount }
 // There's one purchase for each color: the warp's first, then the weft's, and then the bands'.
 pub data Yarn { purchases: List<Purchase>, cost: Amount }
 
-spec fn is_paid_for(purchase: Purchase, collective: Collective) -> Bool {
-  listed = collective.yarns.get(purchase.color) else return false
-  purchase.cost.units * listed.meters >= purchase.meters * listed.price.units
+spec fn warp_length_of(color: Str, counts: [ColorCount], piece: Piece) -> Int {
+  woven = (piece.length_cm.units * (10_000 + piece.warp_take_up_percent.units)).ceil_div(10_000)
+  counts.sum(each => if each.color == color {
+    (woven + piece.extra_warp_cm.units) * each.threads
+  } else {
+    0
+  })
 }
 
-// Whether the cost pays for every meter that's listed, at the collective's prices.
-pub spec fn covers_the_yarn(yarn: Yarn, collective: Collective) -> Bool {
-  yarn.cost.units == yarn.purchases.sum(purchase => purchase.cost.units)
-    and every purchase in yarn.purchases { is_paid_for(purchase, collective) }
+// One strand across the piece, in each row of that much cloth.
+spec fn length_of_rows(distance: Length, piece: Piece) -> Int {
+  piece.width_cm.units * (distance.units * piece.weft_rows_per_cm.units).ceil_div(10_000)
+}
+
+spec fn length_per_color(band: Band, piece: Piece) -> Int {
+  if_solid = length_of_rows(band.length_cm, piece) * band.count * band.strands
+  (if_solid * band.coverage_percent.units).ceil_div(10_000).ceil_div(band.colors.size)
+}
+
+spec fn band_length_of(color: Str, bands: [Band], piece: Piece) -> Int {
+  bands.sum(band => band.colors.count(other => other == color) * length_per_color(band, piece))
+}
+
+// How much of a color is in the warp, the weft and the bands, before waste.
+spec fn length_of(color: Str, piece: Piece, threads: Threads) -> Int {
+  weft = if color == piece.weft_color { length_of_rows(piece.length_cm, piece) } else { 0 }
+  warp_length_of(color, threads.by_color, piece) + weft + band_length_of(color, piece.bands, piece)
+}
+
+// Whether this buys that length and its waste at the collective's price, to the meter and centavo.
+spec fn pays_for(purchase: Purchase, length: Int, collective: Collective) -> Bool {
+  listed = collective.yarns.get(purchase.color) else return false
+  with_waste = length * (10_000 + collective.yarn_waste_percent.units)
+  purchase.meters == with_waste.ceil_div(10_000 * 100 * 100)
+    and purchase.cost.units == (purchase.meters * listed.price.units).ceil_div(listed.meters)
+}
+
+// Whether the cost pays, just once, for all of each color that the piece uses.
+pub spec fn covers_the_yarn(
+  yarn: Yarn,
+  piece: Piece,
+  threads: Threads,
+  collective: Collective,
+) -> Bool {
+  bought = yarn.purchases
+  yarn.cost.units == bought.sum(each => each.cost.units)
+    and (every color: Text {
+      if length_of(color, piece, threads) > 0 {
+        any each in bought { each.color == color }
+      }
+    })
+    and (every i, each in bought {
+      every j in 0..i { bought[j].color != each.color }
+    })
+    and every each in bought {
+      pays_for(each, length_of(each.color, piece, threads), collective)
+    }
 }
 
 pub fn estimate(piece: Piece, threads: Threads, collective: Collective) -> Yarn {
-  claim if succeeds { covers_the_yarn(result, collective) }
+  claim if succeeds { covers_the_yarn(result, piece, threads, collective) }
 
   var purchases = List<Purchase>(), cost: Amount = 0
   for color, length in lengths_by_color(piece, threads) {
@@ -43,7 +91,9 @@ pub fn estimate(piece: Piece, threads: Threads, collective: Collective) -> Yarn 
 
 // The piece pays for the meters that it uses, and not for whole skeins.
 fn buy(color: Str, length: Stretch, collective: Collective) -> Purchase {
-  claim if succeeds { is_paid_for(result, collective) }
+  claim if succeeds {
+    result.color == color and pays_for(result, length, collective)
+  }
 
   listed = collective.yarns.get(color) else fail Problem.unknown_color(color)
   meters = exact.increase(length, collective.yarn_waste_percent).ceil_div(meter)
@@ -52,10 +102,20 @@ fn buy(color: Str, length: Stretch, collective: Collective) -> Purchase {
 }
 
 fn lengths_by_color(piece: Piece, threads: Threads) -> Map<Text, Stretch> {
+  claim if succeeds {
+    every color: Text {
+      (result.get(color) else 0) == length_of(color, piece, threads)
+    }
+  }
+
   var lengths = Map<Text, Stretch>()
   woven = exact.increase(piece.length_cm.units, piece.warp_take_up_percent)
   thread_length = exact.add(woven, piece.extra_warp_cm.units)
-  for each in threads.by_color {
+  for at, each in threads.by_color {
+    invariant every color: Text {
+      (lengths.get(color) else 0) == warp_length_of(color, threads.by_color[..at], piece)
+    }
+
     add_length(edit lengths, each.color, exact.multiply(thread_length, each.threads))
   }
 
@@ -63,12 +123,39 @@ fn lengths_by_color(piece: Piece, threads: Threads) -> Map<Text, Stretch> {
   rows = count_across(piece.length_cm, piece.weft_rows_per_cm)
   add_length(edit lengths, piece.weft_color, exact.multiply(piece.width_cm.units, rows))
 
-  for band in piece.bands {
-    per_color = pattern_length(band, piece).ceil_div(band.colors.size)
-    for color in band.colors { add_length(edit lengths, color, per_color) }
+  spec plain = lengths
+  for at, band in piece.bands {
+    invariant every color: Text {
+      (lengths.get(color) else 0)
+        == (plain.get(color) else 0) + band_length_of(color, piece.bands[..at], piece)
+    }
+
+    add_band(edit lengths, band, piece)
   }
 
   lengths
+}
+
+fn add_band(edit lengths: Map<Text, Stretch>, band: Band, piece: Piece) {
+  claim if succeeds {
+    every color: Text {
+      (lengths.get(color) else 0)
+        == ((old lengths).get(color) else 0)
+          + band.colors.count(other => other == color) * length_per_color(band, piece)
+    }
+  }
+
+  per_color = pattern_length(band, piece).ceil_div(band.colors.size)
+  prove per_color == length_per_color(band, piece)
+  for at, each in band.colors {
+    invariant every color: Text {
+      (lengths.get(color) else 0)
+        == ((old lengths).get(color) else 0)
+          + band.colors[..at].count(other => other == color) * per_color
+    }
+
+    add_length(edit lengths, each, per_color)
+  }
 }
 
 fn pattern_length(band: Band, piece: Piece) -> Stretch {
