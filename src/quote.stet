@@ -109,3 +109,32 @@ pub proof fn no_agreed_price_underpays_her(
     }
   }
 }
+
+// Yarn that's left out would come out of her pay. So each color that she names has a price, and the
+// quote pays for at least a meter of it.
+pub proof fn no_color_goes_unpaid(
+  piece: Piece,
+  weaver: Weaver,
+  collective: Collective,
+  color: Str,
+) {
+  require color == piece.weft_color
+    or piece.stripes.any(stripe => stripe.color == color)
+    or piece.bands.any(band => band.colors.any(each => each == color))
+    or (color == piece.ground_color and threads.has_a_thread_of_ground(piece))
+
+  claim if Quote.new(piece, weaver, collective) returns quote {
+    collective.yarns.get(color) is some(listed) and any bought in quote.yarn.purchases {
+      bought.color == color
+        and bought.meters >= 1
+        and bought.cost.units * listed.meters >= bought.meters * listed.price.units
+        and bought.cost <= quote.prices.yarn
+    }
+  }
+
+  threads.every_stripe_can_be_warped(piece, color)
+  threads.the_ground_can_be_warped(piece)
+  if Quote.new(piece, weaver, collective) returns quote {
+    yarn.every_use_takes_yarn(color, piece, quote.threads)
+  }
+}

@@ -142,6 +142,24 @@ pub proof fn every_stripe_can_be_warped(piece: Piece, color: Str) {
   }
 }
 
+pub spec fn has_a_thread_of_ground(piece: Piece) -> Bool {
+  (piece.width_cm.units - width_of_stripes(piece.stripes)) * piece.warp_threads_per_cm.units
+    >= 10_000
+}
+
+// Nor does it lose the ground, if the stripes leave room for a thread of it.
+pub proof fn the_ground_can_be_warped(piece: Piece) {
+  claim if has_a_thread_of_ground(piece) and count(piece) returns threads {
+    any each in threads.by_color { each.color == piece.ground_color and each.threads >= 1 }
+  }
+
+  if has_a_thread_of_ground(piece) and count(piece) returns threads {
+    prove striped_width_of(piece.ground_color, piece.stripes) >= 0
+    prove width_of(piece.ground_color, piece) * piece.warp_threads_per_cm.units >= 10_000
+    prove threads.total * width_of(piece.ground_color, piece) >= piece.width_cm.units
+  }
+}
+
 proof fn stripes_hold_a_thread_each(color: Str, stripes: [Stripe], density: Density) {
   claim if every stripe in stripes { holds_a_thread(stripe, density) } {
     striped_width_of(color, stripes) * density.units >= stripe_count_of(color, stripes) * 10_000

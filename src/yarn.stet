@@ -168,3 +168,17 @@ fn add_length(edit lengths: Map<Text, Stretch>, color: Str, length: Stretch) {
   edit total = lengths.get_or_insert(color, 0)
   total = exact.add(total, length)
 }
+
+// However little of a color is used, its length is never rounded away.
+pub proof fn every_use_takes_yarn(color: Str, piece: Piece, threads: Threads) {
+  require color == piece.weft_color
+    or threads.by_color.any(each => each.color == color and each.threads >= 1)
+    or piece.bands.any(band => band.colors.any(each => each == color))
+
+  claim length_of(color, piece, threads) > 0
+
+  prove length_of_rows(piece.length_cm, piece) > 0
+  prove every band in piece.bands { length_per_color(band, piece) > 0 }
+  prove warp_length_of(color, threads.by_color, piece) >= 0
+  prove band_length_of(color, piece.bands, piece) >= 0
+}

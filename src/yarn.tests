@@ -40,6 +40,35 @@ test "a color's stripes and bands are bought together, and its cost is rounded u
   expect yarn.cost == 29.70
 }
 
+test "the smallest speck of a color is paid for as a meter" {
+  speck = Band {
+    pattern: "birds",
+    colors: ["red", "blue"],
+    length_cm: 0.01,
+    coverage_percent: 0.01,
+  }
+
+  expect yarn_for(Piece { ..plain_cloth(), bands: [speck] }).purchases[1..] == [
+    Purchase { color: "red", meters: 1, cost: 0.02 },
+    Purchase { color: "blue", meters: 1, cost: 0.04 },
+  ]
+}
+
+test "a ground that gets no thread costs nothing, and needs a price unless the stripes cover it" {
+  sliver = Piece { ..plain_cloth(), stripes: [Stripe { color: "red", width_cm: 79.99 }] }
+  expect yarn_for(Piece { ..sliver, ground_color: "blue" }).purchases[1]
+    == Purchase { color: "blue", meters: 0, cost: 0 }
+  expect yarn_for(Piece { ..sliver, ground_color: "gold" }) fails :unknown_color("gold")
+
+  covered = Piece {
+    ..sliver,
+    ground_color: "gold",
+    stripes: [Stripe { color: "red", width_cm: 80 }],
+  }
+
+  expect yarn_for(covered).purchases.map(each => each.color) == ["red", "white"]
+}
+
 test "a color with no price is refused, wherever it's used" {
   stripe = Stripe { color: "gold", width_cm: 1 }
   band = Band { pattern: "birds", colors: ["red", "gold"], length_cm: 1 }
