@@ -40,19 +40,20 @@ pub fn Labor.total(self) -> Minutes {
   total
 }
 
-// Whether someone who does `per_hour` of work in an hour can finish `work` in these minutes.
-spec fn is_enough(minutes: Int, work: Int, per_hour: Int) -> Bool {
-  minutes * per_hour >= work * 60
+// Whether someone who does `per_hour` of work in an hour can finish `work` in these minutes, and
+// couldn't in a minute less.
+spec fn is_just_enough(minutes: Int, work: Int, per_hour: Int) -> Bool {
+  (minutes - 1) * per_hour < work * 60 <= minutes * per_hour
 }
 
-spec fn is_enough_for_band(time: BandTime, band: Band, piece: Piece, weaver: Weaver) -> Bool {
+spec fn is_just_enough_for_band(time: BandTime, band: Band, piece: Piece, weaver: Weaver) -> Bool {
   speed = weaver.pattern_cm2_per_hour.get(band.pattern) else return false
   area = piece.width_cm.units * band.length_cm.units * band.count
   time.pattern == band.pattern
-    and is_enough(time.minutes, area * band.coverage_percent.units, speed.units * 100 * 10_000)
+    and is_just_enough(time.minutes, area * band.coverage_percent.units, speed.units * 100 * 10_000)
 }
 
-// Whether she can really do each task in the time that she's paid for.
+// Whether she can really do each task in the time that she's paid for, with no minute to spare.
 pub spec fn covers_the_work(
   labor: Labor,
   piece: Piece,
@@ -60,15 +61,17 @@ pub spec fn covers_the_work(
   panel_count: Int,
   thread_count: Int,
 ) -> Bool {
-  rows = panel_count * piece.length_cm.units * piece.weft_rows_per_cm.units
+  rows = panel_count * (piece.length_cm.units * piece.weft_rows_per_cm.units).ceil_div(10_000)
   seam_length = (panel_count - 1) * piece.length_cm.units
-  is_enough(labor.warping, thread_count * 100, weaver.warp_threads_per_hour.units)
+  is_just_enough(labor.warping, thread_count * 100, weaver.warp_threads_per_hour.units)
     and labor.setup == panel_count * weaver.setup_minutes_per_panel
-    and is_enough(labor.weaving, rows, weaver.rows_per_hour.units * 100)
-    and is_enough(labor.joining, seam_length, weaver.seam_cm_per_hour.units)
+    and is_just_enough(labor.weaving, rows * 100, weaver.rows_per_hour.units)
+    and is_just_enough(labor.joining, seam_length, weaver.seam_cm_per_hour.units)
     and labor.finishing == piece.finishing_minutes
     and labor.patterns.size == piece.bands.size
-    and every i, band in piece.bands { is_enough_for_band(labor.patterns[i], band, piece, weaver) }
+    and every i, band in piece.bands {
+      is_just_enough_for_band(labor.patterns[i], band, piece, weaver)
+    }
 }
 
 pub fn estimate(piece: Piece, weaver: Weaver, panels: Panels, thread_count: Count) -> Labor {
@@ -92,7 +95,7 @@ pub fn estimate(piece: Piece, weaver: Weaver, panels: Panels, thread_count: Coun
 }
 
 fn time_band(band: Band, piece: Piece, weaver: Weaver) -> BandTime {
-  claim if succeeds { is_enough_for_band(result, band, piece, weaver) }
+  claim if succeeds { is_just_enough_for_band(result, band, piece, weaver) }
 
   speed =
     weaver.pattern_cm2_per_hour.get(band.pattern) else fail Problem.unknown_pattern(band.pattern)
@@ -106,7 +109,7 @@ fn time_band(band: Band, piece: Piece, weaver: Weaver) -> BandTime {
 fn minutes_for(work: Int, scale: Count, speed: Speed) -> Minutes {
   require work >= 0
 
-  claim if succeeds { is_enough(result, work * 100, speed.units * scale) }
+  claim if succeeds { is_just_enough(result, work * 100, speed.units * scale) }
 
   exact.scale_up(work, 60 * 100, exact.multiply(speed.units, scale))
 }
