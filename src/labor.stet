@@ -2,7 +2,7 @@
 
 import ./exact
 import ./panels { Panels }
-import ./piece { Band, Piece, count_across }
+import ./piece { Band, Piece, bands_fit, count_across }
 import ./problem { Problem }
 import ./units { Count, Minutes, Speed, whole }
 import ./weaver { Weaver }
@@ -29,6 +29,7 @@ pub spec fn minutes_in(labor: Labor) -> Int {
 }
 
 pub fn Labor.total(self) -> Minutes {
+  claim succeeds or fails :too_large
   claim if succeeds { result == minutes_in(self) }
 
   var total: Minutes = 0
@@ -74,10 +75,22 @@ pub spec fn covers_the_work(
     }
 }
 
+// Whether the bands really have this problem.
+pub spec fn has_problem(piece: Piece, weaver: Weaver, problem: Problem) -> Bool {
+  match problem {
+    :bands_too_long => not bands_fit(piece)
+    :unknown_pattern(pattern) => not weaver.pattern_cm2_per_hour.has(pattern)
+      and piece.bands.any(band => band.pattern == pattern)
+    else => false
+  }
+}
+
 pub fn estimate(piece: Piece, weaver: Weaver, panels: Panels, thread_count: Count) -> Labor {
   claim if succeeds {
-    covers_the_work(result, piece, weaver, panels.count, thread_count)
+    bands_fit(piece) and covers_the_work(result, piece, weaver, panels.count, thread_count)
   }
+
+  claim if fails Problem(problem) { problem is :too_large or has_problem(piece, weaver, problem) }
 
   if not piece.has_room_for_bands() { fail Problem.bands_too_long }
 

@@ -34,8 +34,22 @@ pub data Band {
 
 pub type Colors = List<Text> where it.size > 0, "needs at least one color"
 
+pub spec fn has_a_stripe_of(color: Str, piece: Piece) -> Bool {
+  any stripe in piece.stripes { stripe.color == color }
+}
+
+pub spec fn has_a_band_of(color: Str, piece: Piece) -> Bool {
+  any band in piece.bands {
+    any each in band.colors { each == color }
+  }
+}
+
+pub spec fn bands_fit(piece: Piece) -> Bool {
+  piece.bands.sum(band => band.length_cm.units * band.count) <= piece.length_cm.units
+}
+
 pub fn Piece.has_room_for_bands(self) -> Bool {
-  claim result == (@bands.sum(band => band.length_cm.units * band.count) <= @length_cm.units)
+  claim result == bands_fit(self)
 
   var room = @length_cm.units
   for band in @bands {

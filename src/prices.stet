@@ -53,6 +53,7 @@ pub spec fn follows_the_terms(prices: Prices, minutes: Int, collective: Collecti
 }
 
 pub fn Prices.new(yarn: Amount, minutes: Count, collective: Collective) -> Prices {
+  claim succeeds or fails :too_large
   claim if succeeds {
     result.yarn == yarn and follows_the_terms(result, minutes, collective)
   }

@@ -5,7 +5,7 @@ must only panic explicitly
 import ./collective { Collective }
 import ./labor { Labor }
 import ./panels { Panels }
-import ./piece { Piece }
+import ./piece { Piece, bands_fit, has_a_band_of, has_a_stripe_of }
 import ./prices { Channel, Prices, Sale }
 import ./problem { Problem }
 import ./threads { Threads }
@@ -24,6 +24,16 @@ pub type Quote {
 
 pub fn Quote.new(piece: Piece, weaver: Weaver, collective: Collective) -> Quote fails Problem {
   claim never panics
+
+  // A refusal gives a true reason. That :too_large is kept for huge numbers is only tested.
+  claim if fails Problem(problem) {
+    problem is :too_large
+      or threads.has_problem(piece, problem)
+      or yarn.has_problem(piece, collective, problem)
+      or labor.has_problem(piece, weaver, problem)
+  }
+
+  claim if succeeds { threads.stripes_fit(piece) and bands_fit(piece) }
   claim if succeeds {
     every group in result.panels.groups { group.width <= weaver.max_panel_width_cm }
   }
@@ -119,8 +129,8 @@ pub proof fn no_color_goes_unpaid(
   color: Str,
 ) {
   require color == piece.weft_color
-    or piece.stripes.any(stripe => stripe.color == color)
-    or piece.bands.any(band => band.colors.any(each => each == color))
+    or has_a_stripe_of(color, piece)
+    or has_a_band_of(color, piece)
     or (color == piece.ground_color and threads.has_a_thread_of_ground(piece))
 
   claim if Quote.new(piece, weaver, collective) returns quote {

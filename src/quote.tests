@@ -16,6 +16,24 @@ test "a cloth with a band of birds, priced by hand" {
   expect quote.prices.retail == 2517.98
 }
 
+test "a cloth of 10 m by 100 m, all pattern, at a huge rate and share, isn't too large" {
+  band = Band { pattern: "birds", colors: ["red"], length_cm: 10_000, strands: 12 }
+  piece = Piece {
+    ..plain_cloth(),
+    width_cm: 1000,
+    length_cm: 10_000,
+    warp_threads_per_cm: 100,
+    weft_rows_per_cm: 100,
+    bands: [band],
+  }
+
+  collective = Collective { ..sample_collective(), hourly_rate: 100_000, share_percent: 99 }
+  quote = Quote.new(piece, sample_weaver(), collective)
+  expect quote.yarn.cost == 2_625_000  // 22,500 km of white and 120,000 km of red
+  expect quote.minutes == 7500 + 23 * 90 + 23 * 600_000 + 15_000_000 + 22 * 12_000
+  expect quote.prices.sell_at(quote.prices.lowest).weaver == 48_455_950_000
+}
+
 test "any inputs at all get a quote or a refusal" (
   piece: Piece,
   weaver: Weaver,

@@ -1,7 +1,7 @@
 // Counts the warp threads of each color.
 
 import decimal
-import ./piece { Piece, Stripe, count_across }
+import ./piece { Piece, Stripe, count_across, has_a_stripe_of }
 import ./problem { Problem }
 import ./units { Count, Density }
 
@@ -24,6 +24,8 @@ spec fn striped_width_of(color: Str, stripes: [Stripe]) -> Int {
 
 // How much of the piece's width has this color, in hundredths of a centimeter.
 spec fn width_of(color: Str, piece: Piece) -> Int {
+  claim result == 0 or color == piece.ground_color or has_a_stripe_of(color, piece)
+
   ground = piece.width_cm.units - width_of_stripes(piece.stripes)
   striped_width_of(color, piece.stripes) + if color == piece.ground_color { ground } else { 0 }
 }
@@ -59,7 +61,19 @@ pub spec fn stripes_fit(piece: Piece) -> Bool {
     and every stripe in piece.stripes { holds_a_thread(stripe, piece.warp_threads_per_cm) }
 }
 
+// Whether the stripes really have this problem.
+pub spec fn has_problem(piece: Piece, problem: Problem) -> Bool {
+  match problem {
+    :stripes_too_wide => width_of_stripes(piece.stripes) > piece.width_cm.units
+    :stripe_too_thin(color) => any stripe in piece.stripes {
+      stripe.color == color and not holds_a_thread(stripe, piece.warp_threads_per_cm)
+    }
+    else => false
+  }
+}
+
 pub fn count(piece: Piece) -> Threads {
+  claim if fails Problem(problem) { problem is :too_large or has_problem(piece, problem) }
   claim if succeeds { stripes_fit(piece) and follows_the_stripes(result, piece) }
   claim if succeeds { result.by_color.sum(each => each.threads) == result.total }
   claim if succeeds {
@@ -79,6 +93,7 @@ pub fn count(piece: Piece) -> Threads {
 
 // In hundredths of a centimeter.
 fn widths_by_color(piece: Piece) -> Map<Text, Int> {
+  claim if fails Problem(problem) { has_problem(piece, problem) }
   claim if succeeds {
     stripes_fit(piece) and result.values().sum() == piece.width_cm.units
   }

@@ -2,7 +2,7 @@
 
 import ./collective { Collective }
 import ./exact
-import ./piece { Band, Piece, count_across }
+import ./piece { Band, Piece, count_across, has_a_band_of, has_a_stripe_of }
 import ./problem { Problem }
 import ./threads { ColorCount, Threads }
 import ./units { Amount, Length, Money, whole }
@@ -76,8 +76,30 @@ pub spec fn covers_the_yarn(
     }
 }
 
+spec fn is_used(color: Str, piece: Piece, threads: Threads) -> Bool {
+  color == piece.weft_color
+    or has_a_band_of(color, piece)
+    or any each in threads.by_color { each.color == color }
+}
+
+// Whether the piece's colors really have this problem.
+pub spec fn has_problem(piece: Piece, collective: Collective, problem: Problem) -> Bool {
+  :unknown_color(color) = problem else return false
+  is_named = color == piece.weft_color
+    or color == piece.ground_color
+    or has_a_stripe_of(color, piece)
+    or has_a_band_of(color, piece)
+  is_named and not collective.yarns.has(color)
+}
+
 pub fn estimate(piece: Piece, threads: Threads, collective: Collective) -> Yarn {
   claim if succeeds { covers_the_yarn(result, piece, threads, collective) }
+  claim if fails Problem(problem) {
+    problem is :too_large
+      or (problem is :unknown_color(color)
+        and is_used(color, piece, threads)
+        and not collective.yarns.has(color))
+  }
 
   var purchases = List<Purchase>(), cost: Amount = 0
   for color, length in lengths_by_color(piece, threads) {
@@ -102,6 +124,11 @@ fn buy(color: Str, length: Stretch, collective: Collective) -> Purchase {
 }
 
 fn lengths_by_color(piece: Piece, threads: Threads) -> Map<Text, Stretch> {
+  claim succeeds or fails :too_large
+  claim if succeeds {
+    every color, _ in result { is_used(color, piece, threads) }
+  }
+
   claim if succeeds {
     every color: Text {
       (result.get(color) else 0) == length_of(color, piece, threads)
@@ -137,6 +164,11 @@ fn lengths_by_color(piece: Piece, threads: Threads) -> Map<Text, Stretch> {
 }
 
 fn add_band(edit lengths: Map<Text, Stretch>, band: Band, piece: Piece) {
+  claim succeeds or fails :too_large
+  claim every color, _ in lengths {
+    (old lengths).has(color) or any each in band.colors { each == color }
+  }
+
   claim if succeeds {
     every color: Text {
       (lengths.get(color) else 0)
@@ -173,7 +205,7 @@ fn add_length(edit lengths: Map<Text, Stretch>, color: Str, length: Stretch) {
 pub proof fn every_use_takes_yarn(color: Str, piece: Piece, threads: Threads) {
   require color == piece.weft_color
     or threads.by_color.any(each => each.color == color and each.threads >= 1)
-    or piece.bands.any(band => band.colors.any(each => each == color))
+    or has_a_band_of(color, piece)
 
   claim length_of(color, piece, threads) > 0
 
