@@ -93,6 +93,7 @@ pub fn Prices.list_price(self, channel: Channel) -> Amount {
 
 // Splits a price that was agreed with the buyer.
 pub fn Prices.sell_at(self, price: Amount) -> Sale fails Unaffordable {
+  claim never panics
   claim fails == (after_share(price.units, @share_percent) < @yarn.units + @wage.units)
   claim if succeeds { result.price == price and is_fair(result, self) }
 
@@ -124,6 +125,7 @@ pub fn Prices.largest_discount(self, channel: Channel) -> Discount {
 pub fn Prices.sell(self, channel: Channel, discount: Discount = 0) -> Sale fails Unaffordable {
   spec price = @list_price(channel).units
 
+  claim never panics
   claim fails == (discount > @largest_discount(channel))
   claim if succeeds {
     result.price.units == price - price * discount.units / 10_000
