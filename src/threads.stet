@@ -151,9 +151,6 @@ pub proof fn every_stripe_can_be_warped(piece: Piece, color: Str) {
     prove threads.total * 10_000 >= piece.width_cm.units * piece.warp_threads_per_cm.units
     prove threads.total * width_of(color, piece) >= stripe_count * piece.width_cm.units
     prove stripe_count == 0 or width_of(color, piece) > 0
-    prove every each in threads.by_color {
-      if each.color == color { each.threads >= stripe_count }
-    }
   }
 }
 

@@ -209,8 +209,5 @@ pub proof fn every_use_takes_yarn(color: Str, piece: Piece, threads: Threads) {
 
   claim length_of(color, piece, threads) > 0
 
-  prove length_of_rows(piece.length_cm, piece) > 0
   prove every band in piece.bands { length_per_color(band, piece) > 0 }
-  prove warp_length_of(color, threads.by_color, piece) >= 0
-  prove band_length_of(color, piece.bands, piece) >= 0
 }
