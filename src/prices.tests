@@ -45,5 +45,7 @@ test "a minute at the smallest rate still earns a centavo, whatever the share" {
 }
 
 test "a price that would overflow is refused" {
-  expect Prices.new(Money.units(Int.max_value() / 2), 600, sample_collective()) fails :too_large
+  // The first overflows at a markup, and the second at the collective's share.
+  yarn = Money.units(each(Int.max_value() / 2, Int.max_value() / 10 * 9))
+  expect Prices.new(yarn, 600, sample_collective()) fails :too_large
 }

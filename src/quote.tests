@@ -39,13 +39,18 @@ test "any inputs at all get a quote or a refusal" (
   weaver: Weaver,
   collective: Collective,
 ) {
-  // Generated names seldom match, so these are given a price.
-  var stocked = copy collective
-  for color in [piece.ground_color, piece.weft_color] + piece.stripes.map(stripe => stripe.color) {
+  // Generated names seldom match, so these are given a price or a speed.
+  var skilled = copy weaver, stocked = copy collective
+  for band in piece.bands {
+    _ = skilled.pattern_cm2_per_hour.get_or_insert(band.pattern, 40)
+  }
+
+  accents = piece.stripes.map(stripe => stripe.color) + piece.bands.flat_map(band => band.colors)
+  for color in [piece.ground_color, piece.weft_color] + accents {
     stocked.yarns[color] = YarnPrice { meters: 1000, price: 10 }
   }
 
-  quote = Quote.new(piece, weaver, stocked) catch _ { return }
+  quote = Quote.new(piece, skilled, stocked) catch _ { return }
   expect quote.prices.sell(:retail).weaver >= quote.prices.wage
 }
 

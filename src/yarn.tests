@@ -1,3 +1,4 @@
+import ./collective { YarnPrice }
 import ./piece { Stripe }
 import ./samples { plain_cloth, sample_collective }
 import ./threads
@@ -80,4 +81,16 @@ test "a color with no price is refused, wherever it's used" {
   )
 
   expect yarn_for(piece) fails :unknown_color("gold")
+}
+
+test "costs that each fit, but whose total would overflow, are refused" {
+  // There are 2,000 m of white and 480 m of red, so each color takes one skein.
+  price = Money.units(Int.max_value() / 2 + 1)
+  var collective = sample_collective()
+  collective.yarns["white"] = YarnPrice { meters: 2000, price }
+  piece = Piece { ..plain_cloth(), weft_color: "red" }
+  expect yarn_for(piece, collective).cost == price + 9.60
+
+  collective.yarns["red"] = YarnPrice { meters: 480, price }
+  expect yarn_for(piece, collective) fails :too_large
 }
