@@ -13,10 +13,12 @@
 1. No discount reduces the weaver's pay below her hours at the collective's chosen rate.
 2. All of her work is in those hours, at her own speeds, and rounding never takes any away.
 3. No panel is wider than her stated limit, and the panels together are as wide as the piece.
-4. Thread counts are whole numbers, and the counts by color add up to the total.
+4. Thread counts are whole numbers, and the counts by color add up to the total. Each color gets its
+   part by width, to within a thread, and rounding never leaves a stripe without a thread.
 5. Every centavo of a sale goes to the yarn, the collective or the weaver.
 6. The largest discount that's quoted can be given, and no larger one can.
-7. No yarn and no pattern is priced at nothing because its price or its speed is missing.
+7. No yarn and no pattern is priced at nothing because its price or its speed is missing. All of
+   each color that the piece uses is paid for, since yarn that's left out comes out of her pay.
 
 ## Other rules
 - A piece gets the fewest panels that fit, as even as they can be to 0.01 cm. They meet selvedge to

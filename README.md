@@ -57,20 +57,37 @@ Start from [examples/runner.stet](examples/runner.stet), which is a whole progra
 - `describe(quote)` and `describe_sale(sale)`, in src/report.stet, lay them out as text.
 
 ## What's proved, and what's tested
-Proved, for every quote that the library gives:
-- No discount or agreed price leaves the weaver less than her hours at the collective's rate.
-- Those hours are enough, at her stated speeds, to warp, set up, weave, pattern, join and finish.
-- No panel is wider than her limit, the panels add up to the piece's width, and fewer wouldn't do.
-- Thread counts are whole numbers, and the counts by color add up to the total.
-- The yarn's cost pays for every meter that's listed, at the collective's prices.
-- The yarn, the collective's share and her pay add up to exactly what the buyer pays.
-- The markups are the collective's, to the centavo.
-- A price is refused only if it would underpay her. Every discount up to the largest is given, and
-  a larger one would go below the lowest price before rounding.
-- The arithmetic never overflows, and neither making a quote nor laying it out can panic.
+Proved, for every piece, weaver and collective that `Quote.new` is given:
+- **Her pay.** No discount or agreed price leaves the weaver less than her hours at the collective's
+  rate. The yarn, the collective's share and her pay add up to exactly what the buyer pays.
+- **Her hours.** Warping, setting up, weaving, each band, joining and finishing each get the time
+  that they take at her stated speeds, rounded up to a whole minute, and no more.
+- **Panels.** None is wider than her limit, they add up to the piece's width, and fewer wouldn't do.
+- **Threads.** The counts are whole numbers, and those by color add up to the total. Each color of
+  the warp is listed once, and is less than one thread from its exact part by width. It has at least
+  one thread for each of its stripes.
+- **Yarn.** Each color is bought once. Its meters are what the warp, the weft and the bands take of
+  it, with the waste, and its cost is at the collective's price, to the centavo. At least a meter is
+  paid for of every color in the weft, a stripe or a band, and of the ground if the stripes leave
+  room for one thread of it.
+- **Prices.** The markups are the collective's, to the centavo. A price is refused only if it would
+  underpay her. Every discount up to the largest is given, and a larger one would go below the
+  lowest price before rounding.
+- **Refusals.** A piece is refused if its stripes or bands don't fit, a stripe is narrower than a
+  thread, or a pattern or a yarn that it uses has no speed or price. A refusal that gives one of
+  those reasons is true: a color that it calls unpriced, say, is named in the piece and has no price.
+- **No crashes.** The arithmetic never overflows. Making a quote, splitting a sale and laying
+  either out as text can't panic.
 
-Only tested, with examples and against a plain model: how many meters of each color a piece takes,
-which color gets which threads, that the hours aren't overstated, and that a sound piece is never
-refused. Reading the files and printing the report are tested with examples.
+Only tested, which is where those proofs stop:
+- That "the numbers are too large" is only said of absurd pieces. Generated pieces of up to 4 m are
+  priced just as a separate, plain model prices them, and one of 10 m by 100 m is priced too.
+- Which colors get the threads that are left over in rounding, the order in which colors are
+  listed, and that a ground which the stripes cover needs no price.
+- That the command reads the files as they're written, splits the sale that was asked for and exits
+  with the right code, and that the report and examples/runner.stet print the right figures.
 
-Checked at run time: the range of each number as it's read.
+Checked at run time: the range of each number, as it's read from a file or as a caller passes it.
+
+Nothing here can check that the speeds and prices which were entered are true, or that the formulas
+for yarn and time match a real loom.
