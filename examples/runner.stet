@@ -1,9 +1,6 @@
 // Prices a table runner through the library, and tries two discounts.
 
-import /src/collective { Collective, YarnPrice }
-import /src/piece { Band, Piece, Stripe }
-import /src/quote { Quote }
-import /src/weaver { Weaver }
+import fairprice { Band, Collective, Piece, Quote, Stripe, Weaver, YarnPrice }
 
 fn main() {
   runner = Piece {

@@ -3,17 +3,12 @@
 must only panic explicitly
 
 import cli
+import fairprice {
+  Amount, Channel, Collective, Discount, Piece, Prices, Problem, Quote, Sale, Unaffordable, Weaver,
+}
 import io
 import json { Json }
 import system
-import ./collective { Collective }
-import ./piece { Piece }
-import ./prices { Channel, Prices, Sale, Unaffordable }
-import ./problem { Problem }
-import ./quote { Quote }
-import ./report
-import ./units { Amount, Discount }
-import ./weaver { Weaver }
 
 // Prices a backstrap-woven piece so that the weaver is paid for all of her hours.
 data Options {
@@ -51,9 +46,9 @@ fn requested_sale(options: Options, prices: Prices) -> Sale? {
 fn run(options: Options) -> Text {
   piece = load<Piece>(options.piece)
   quote = Quote.new(piece, load<Weaver>(options.weaver), load<Collective>(options.collective))
-  text = report.describe(quote)
+  text = fairprice.describe(quote)
   sale = requested_sale(options, quote.prices) else return text
-  "{text}\n{report.describe_sale(sale)}"
+  "{text}\n{fairprice.describe_sale(sale)}"
 }
 
 fn main() -> u8 {
