@@ -9,9 +9,9 @@ wage. Wholesale is a markup on that, retail is a markup on wholesale, and no sal
 lowest price. NOTES.md has the open questions and the finer rules.
 
 ## The command
-Build it with `stet build`, and then:
+Build it with `stet build src/fairprice/main.stet -o tmp/fairprice`, and then:
 
-    tmp/main examples/huipil.json --weaver examples/weaver.json --collective examples/collective.json
+    tmp/fairprice examples/huipil.json --weaver examples/weaver.json --collective examples/collective.json
 
 It prints the panels, the threads and yarn by color, the hours for each task, and then:
 
@@ -47,14 +47,16 @@ Copy the three files in examples/ and put in your own figures, since theirs are 
 | | `yarns`, `yarn_waste_percent` | By color, the `meters` in a skein and its `price`, and an allowance for waste |
 
 ## The library
-Start from [examples/runner.stet](examples/runner.stet), which is a whole program.
+In your own project, run `stet add DIR weavers/fairprice`, where DIR is this folder. Then start from
+[examples/runner.stet](examples/runner.stet), which is a whole program, and change its import to
+`import weavers/fairprice`. [fairprice.stet](fairprice.stet) lists all that you can use.
 
-- `Quote.new(piece, weaver, collective)`, in src/quote.stet, gives the `panels`, `threads`, `yarn`,
+- `Quote.new(piece, weaver, collective)` gives the `panels`, `threads`, `yarn`,
   `labor` and `prices`, or fails with a `Problem`.
-- The prices, in src/prices.stet, have `wage`, `lowest`, `wholesale`, `retail` and
+- The prices have `wage`, `lowest`, `wholesale`, `retail` and
   `largest_discount(:retail)`.
 - Their `sell(:retail, 30)` and `sell_at(2500)` split a sale, or fail with `Unaffordable`.
-- `describe(quote)` and `describe_sale(sale)`, in src/report.stet, lay them out as text.
+- `describe(quote)` and `describe_sale(sale)` lay them out as text.
 
 ## What's proved, and what's tested
 Proved, for every piece, weaver and collective that `Quote.new` is given:

@@ -28,7 +28,7 @@ pub spec fn minutes_in(labor: Labor) -> Int {
     + labor.finishing
 }
 
-pub fn Labor.total(self) -> Minutes {
+pub fn Labor.total(self) -> Minutes fails Problem {
   claim succeeds or fails :too_large
   claim if succeeds { result == minutes_in(self) }
 

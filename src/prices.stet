@@ -52,7 +52,7 @@ pub spec fn follows_the_terms(prices: Prices, minutes: Int, collective: Collecti
     and is_marked_up(prices.retail, prices.wholesale, collective.retail_markup_percent)
 }
 
-pub fn Prices.new(yarn: Amount, minutes: Count, collective: Collective) -> Prices {
+internal fn Prices.new(yarn: Amount, minutes: Count, collective: Collective) -> Prices {
   claim succeeds or fails :too_large
   claim if succeeds {
     result.yarn == yarn and follows_the_terms(result, minutes, collective)

@@ -1,6 +1,4 @@
-// The library's front door. `Quote.new` prices a piece, and the quote's `prices` split each sale.
-
-must only panic explicitly
+// Puts the parts together. `Quote.new` prices a piece, and the quote's `prices` split each sale.
 
 import ./collective { Collective }
 import ./labor { Labor }

@@ -3,6 +3,10 @@
 # each of its own color, in a million panels.
 set -eu
 
+work=$(mktemp -d)
+trap 'rm -rf "$work"' EXIT
+cd "$work"
+
 awk 'BEGIN {
   n = 100000
   printf "{\"width_cm\": %d, \"length_cm\": %d, \"warp_threads_per_cm\": 20.5,", n, n > "piece"

@@ -1,9 +1,9 @@
 // These tests run the real main on a simulated machine, with the files in examples/.
 import server/scenarios { CommandResult, read_file, run_command, write_file }
 
-const huipil: [u8] = embed "../examples/huipil.json"
-const her_speeds: [u8] = embed "../examples/weaver.json"
-const its_terms: [u8] = embed "../examples/collective.json"
+const huipil: [u8] = embed "../../examples/huipil.json"
+const her_speeds: [u8] = embed "../../examples/weaver.json"
+const its_terms: [u8] = embed "../../examples/collective.json"
 
 fn with_examples(scene: fn()) {
   files: [(Str, [u8])] = [("piece", huipil), ("weaver", her_speeds), ("collective", its_terms)]
