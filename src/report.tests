@@ -1,3 +1,4 @@
+import ./collective { YarnPrice }
 import ./piece { Band, Piece, Stripe }
 import ./samples { plain_cloth, sample_collective, sample_weaver }
 import ./weaver { Weaver }
@@ -76,4 +77,22 @@ test "a sale shows who gets what" {
       agreed  500.00  40.00      100.00  360.00
 
     """
+}
+
+fn report_with_names(color: Str, pattern: Str) -> Text {
+  var weaver = sample_weaver(), collective = sample_collective()
+  weaver.pattern_cm2_per_hour[pattern] = 40
+  collective.yarns[color] = YarnPrice { meters: 1000, price: 20 }
+  piece = Piece {
+    ..plain_cloth(),
+    stripes: [Stripe { color, width_cm: 3 }],
+    bands: [Band { pattern, colors: [color], length_cm: 10 }],
+  }
+
+  describe(Quote.new(piece, weaver, collective))
+}
+
+test "one very long name doesn't pad every other row to its length" {
+  name = "x".repeat(20_000)
+  expect report_with_names(name, "birds").lines().all(line => line.size < 200)
 }
