@@ -96,3 +96,9 @@ test "one very long name doesn't pad every other row to its length" {
   name = "x".repeat(20_000)
   expect report_with_names(name, "birds").lines().all(line => line.size < 200)
 }
+
+// The names are repeated because generated text is short.
+test "no name makes a report's lines grow without limit" (color: Text, pattern: Text) {
+  report = report_with_names(color.repeat(300), pattern.repeat(300))
+  expect report.lines().all(line => line.char_count() < 250)
+}
