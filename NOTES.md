@@ -34,6 +34,7 @@
 - A row of plain weave takes the same time in a narrow panel as in a wide one.
 - A piece pays for the meters that it uses, and not for whole skeins.
 - Colors and patterns are matched by their exact spelling, capitals and accents included.
+- A report cuts a name of more than 100 bytes, and ends it with "…". The quote keeps all of it.
 - The largest discount is the largest, in steps of 0.01%, that's affordable before any rounding. It
   may stop a little above the lowest price, which can still be offered as a price.
 - A discount that's too large is refused, and is never cut down to fit.

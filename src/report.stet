@@ -5,6 +5,9 @@ import ./prices { Channel, Prices, Sale }
 import ./quote { Quote }
 import ./units { Minutes }
 
+// More than a terminal's line holds, so no name that could be laid out is cut.
+const max_name_bytes = 100
+
 pub fn describe(quote: Quote) -> Text {
   claim never panics
 
@@ -32,7 +35,7 @@ fn panels_table(quote: Quote) -> Text {
 
 fn warp_table(quote: Quote) -> Text {
   var rows: List<List<Text>> = [["Warp", "threads"]]
-  for each in quote.threads.by_color { rows.push(["  {each.color}", "{each.threads}"]) }
+  for each in quote.threads.by_color { rows.push(["  {shortened(each.color)}", "{each.threads}"]) }
   rows.push(["  total", "{quote.threads.total}"])
   tabulate(rows)
 }
@@ -40,7 +43,7 @@ fn warp_table(quote: Quote) -> Text {
 fn yarn_table(quote: Quote) -> Text {
   var rows: List<List<Text>> = [["Yarn", "meters", "cost"]]
   for each in quote.yarn.purchases {
-    rows.push(["  {each.color}", "{each.meters}", "{each.cost}"])
+    rows.push(["  {shortened(each.color)}", "{each.meters}", "{each.cost}"])
   }
 
   rows.push(["  total", "", "{quote.yarn.cost}"])
@@ -57,7 +60,7 @@ fn work_table(quote: Quote) -> Text {
   ]
 
   for band in labor.patterns {
-    rows.push(["  pattern: {band.pattern}", hours(band.minutes)])
+    rows.push(["  pattern: {shortened(band.pattern)}", hours(band.minutes)])
   }
 
   rows.push(["  joining", hours(labor.joining)])
@@ -91,6 +94,11 @@ fn sale_heading(title: Str) -> List<Text> { [title, "price", "yarn", "collective
 
 fn sale_row(name: Str, sale: Sale) -> List<Text> {
   ["  {name}", "{sale.price}", "{sale.yarn}", "{sale.collective}", "{sale.weaver}"]
+}
+
+// Every row of a table is padded to its longest name, so one name could make a report huge.
+fn shortened(name: Str) -> Text {
+  if name.size <= max_name_bytes { name } else { "{name.first_bytes(max_name_bytes)}…" }
 }
 
 fn hours(minutes: Minutes) -> Text { "{minutes / 60}:{(minutes % 60).zero_pad(2)}" }

@@ -97,6 +97,12 @@ test "one very long name doesn't pad every other row to its length" {
   expect report_with_names(name, "birds").lines().all(line => line.size < 200)
 }
 
+test "a name is only cut if it's over 100 bytes, and never inside a letter" {
+  longest = "ñ".repeat(50)
+  expect not report_with_names(longest, longest).contains("…")
+  expect report_with_names("a{longest}", "a{longest}").count("a{"ñ".repeat(49)}…") == 3
+}
+
 // The names are repeated because generated text is short.
 test "no name makes a report's lines grow without limit" (color: Text, pattern: Text) {
   report = report_with_names(color.repeat(300), pattern.repeat(300))
