@@ -74,7 +74,7 @@ Proved, for every piece, weaver and collective that `Quote.new` is given:
   room for one thread of it.
 - **Prices.** The markups are the collective's, to the centavo. A price is refused only if it would
   underpay her. Every discount up to the largest is given, and a larger one would go below the
-  lowest price before rounding.
+  lowest price before rounding. A refusal names that lowest price, or that largest discount.
 - **Refusals.** A piece is refused if its stripes or bands don't fit, a stripe is narrower than a
   thread, or a pattern or a yarn that it uses has no speed or price. A refusal that gives one of
   those reasons is true: a color that it calls unpriced, say, is named in the piece and has no price.

@@ -95,6 +95,7 @@ pub fn Prices.list_price(self, channel: Channel) -> Amount {
 pub fn Prices.sell_at(self, price: Amount) -> Sale fails Unaffordable {
   claim never panics
   claim fails == (after_share(price.units, @share_percent) < @yarn.units + @wage.units)
+  claim if fails Unaffordable(refusal) { refusal == :price_too_low(@lowest) }
   claim if succeeds { result.price == price and is_fair(result, self) }
 
   if price < @lowest { fail :price_too_low(@lowest) }
@@ -127,6 +128,10 @@ pub fn Prices.sell(self, channel: Channel, discount: Discount = 0) -> Sale fails
 
   claim never panics
   claim fails == (discount > @largest_discount(channel))
+  claim if fails Unaffordable(refusal) {
+    refusal == :discount_too_large(@largest_discount(channel))
+  }
+
   claim if succeeds {
     result.price.units == price - price * discount.units / 10_000
   }
