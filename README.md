@@ -77,15 +77,16 @@ Proved, for every piece, weaver and collective that `Quote.new` is given:
   lowest price before rounding. A refusal names that lowest price, or that largest discount.
 - **Refusals.** A piece is refused if its stripes or bands don't fit, a stripe is narrower than a
   thread, or a pattern or a yarn that it uses has no speed or price. A refusal that gives one of
-  those reasons is true: a color that it calls unpriced, say, is named in the piece and has no price.
+  those reasons is true: a color that it calls unpriced, say, is in the cloth and has no price. So
+  a ground which the stripes cover needs no price.
 - **No crashes.** The arithmetic never overflows. Making a quote, splitting a sale and laying
   either out as text can't panic.
 
 Only tested, which is where those proofs stop:
 - That "the numbers are too large" is only said of absurd pieces. Generated pieces of up to 4 m are
   priced just as a separate, plain model prices them, and one of 10 m by 100 m is priced too.
-- Which colors get the threads that are left over in rounding, the order in which colors are
-  listed, and that a ground which the stripes cover needs no price.
+- Which colors get the threads that are left over in rounding, and the order in which colors are
+  listed.
 - That the command reads the files as they're written, splits the sale that was asked for and exits
   with the right code, and that the report and examples/runner.stet print the right figures.
 

@@ -23,7 +23,7 @@ spec fn striped_width_of(color: Str, stripes: [Stripe]) -> Int {
 }
 
 // How much of the piece's width has this color, in hundredths of a centimeter.
-spec fn width_of(color: Str, piece: Piece) -> Int {
+pub spec fn width_of(color: Str, piece: Piece) -> Int {
   claim result == 0 or color == piece.ground_color or has_a_stripe_of(color, piece)
 
   ground = piece.width_cm.units - width_of_stripes(piece.stripes)

@@ -2,9 +2,9 @@
 
 import ./collective { Collective }
 import ./exact
-import ./piece { Band, Piece, count_across, has_a_band_of, has_a_stripe_of }
+import ./piece { Band, Piece, count_across, has_a_band_of }
 import ./problem { Problem }
-import ./threads { ColorCount, Threads }
+import ./threads { ColorCount, Threads, width_of }
 import ./units { Amount, Length, Money, whole }
 
 // Lengths are in hundredths of a centimeter until they're bought.
@@ -85,11 +85,9 @@ spec fn is_used(color: Str, piece: Piece, threads: Threads) -> Bool {
 // Whether the piece's colors really have this problem.
 pub spec fn has_problem(piece: Piece, collective: Collective, problem: Problem) -> Bool {
   :unknown_color(color) = problem else return false
-  is_named = color == piece.weft_color
-    or color == piece.ground_color
-    or has_a_stripe_of(color, piece)
-    or has_a_band_of(color, piece)
-  is_named and not collective.yarns.has(color)
+  is_in_the_cloth =
+    color == piece.weft_color or width_of(color, piece) > 0 or has_a_band_of(color, piece)
+  is_in_the_cloth and not collective.yarns.has(color)
 }
 
 pub fn estimate(piece: Piece, threads: Threads, collective: Collective) -> Yarn {
