@@ -82,13 +82,16 @@ Proved, for every piece, weaver and collective that `Quote.new` is given:
 - **No crashes.** The arithmetic never overflows. Making a quote, splitting a sale and laying
   either out as text can't panic.
 
+The command is also proved to work out its sale at the price that its options ask for.
+
 Only tested, which is where those proofs stop:
 - That "the numbers are too large" is only said of absurd pieces. Generated pieces of up to 4 m are
   priced just as a separate, plain model prices them, and one of 10 m by 100 m is priced too.
 - Which colors get the threads that are left over in rounding, and the order in which colors are
   listed.
-- That the command reads the files as they're written, splits the sale that was asked for and exits
-  with the right code, and that the report and examples/runner.stet print the right figures.
+- That the command reads the files and its options as they're written, passes on the library's
+  answer and exits with the right code.
+- That the report and examples/runner.stet print the right figures.
 
 Checked at run time: the range of each number, as it's read from a file or as a caller passes it.
 

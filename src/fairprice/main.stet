@@ -37,6 +37,16 @@ fn load<T: Json + Owned>(file: cli.File) -> T {
 }
 
 fn requested_sale(options: Options, prices: Prices) -> Sale? {
+  spec listed = if options.wholesale { prices.wholesale.units } else { prices.retail.units }
+
+  claim if succeeds and options.offer is some(price) {
+    result is some(sale) and sale.price == price
+  }
+
+  claim if succeeds and options.discount is some(discount) {
+    result is some(sale) and sale.price.units == listed - listed * discount.units / 10_000
+  }
+
   if options.offer is some(price) { return prices.sell_at(price) }
 
   channel: Channel = if options.wholesale { :wholesale } else { :retail }
