@@ -1,6 +1,6 @@
 import ./piece { Stripe }
 import ./samples { plain_cloth }
-import ./units { Cm }
+import ./units { Cm, PerCm }
 
 fn counts(piece: Piece) -> List<(Text, Int)> {
   count(piece).by_color.map(each => (each.color, each.threads))
@@ -61,4 +61,44 @@ test "a stripe has to be at least one thread wide" {
 test "a count that would overflow is refused" {
   piece = Piece { ..plain_cloth(), width_cm: Cm.units(Int.max_value()), warp_threads_per_cm: 101 }
   expect count(piece) fails :too_large
+}
+
+type Dye = white | red | blue | gold
+
+// These widths are close together, so that colors often tie. They're in hundredths of a centimeter.
+type Sliver = Int where 10 <= it <= 16
+type Ground = Int where 0 <= it <= 16
+type Dense = Int where 1000 <= it <= 6000
+
+test "colors keep their order, and each thread goes to the first color that's owed most" (
+  first: (Dye, Sliver),
+  rest: List<(Dye, Sliver)>,
+  ground: Ground,
+  density: Dense,
+) {
+  var stripes = List<Stripe>(), widths = Map<Text, Int>()
+  for (dye, width) in [first] + rest {
+    stripes.push(Stripe { color: dye.name, width_cm: Cm.units(width) })
+    widths.get_or_insert(dye.name, 0) += width
+  }
+
+  if ground > 0 { widths.get_or_insert("white", 0) += ground }
+  full_width = widths.values().sum()
+  total = (full_width * density).ceil_div(10_000)
+
+  var dealt = widths.keys().map(color => (color, 0))
+  var owed = widths.values().map(width => width * total)
+  for _ in 0..total {
+    at = owed.find(owed.max() else panic("there's a stripe")) else panic("it's one of them")
+    dealt[at].1 += 1
+    owed[at] -= full_width
+  }
+
+  piece = Piece {
+    ..striped(stripes),
+    width_cm: Cm.units(full_width),
+    warp_threads_per_cm: PerCm.units(density),
+  }
+
+  expect counts(piece) == dealt
 }
