@@ -86,7 +86,8 @@ The command is also proved to work out its sale at the price that its options as
 
 Only tested, which is where those proofs stop:
 - That "the numbers are too large" is only said of absurd pieces. Generated pieces of up to 4 m are
-  priced just as a separate, plain model prices them, and one of 10 m by 100 m is priced too.
+  priced just as a separate, plain model prices them, and one of 10 m by 100 m is priced too, even
+  with extreme speeds, prices and markups all at once.
 - Which colors get the threads that are left over in rounding, and the order in which colors are
   listed. Generated warps are compared with a model that deals the threads out one at a time.
 - That the command reads the files and its options as they're written, passes on the library's

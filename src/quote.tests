@@ -1,7 +1,7 @@
 import ./collective { YarnPrice }
 import ./piece { Band, Stripe }
 import ./samples { plain_cloth, sample_collective, sample_weaver }
-import ./units { Cm, Money, PerCm, PerHour, Percent }
+import ./units { Cm, Money, PerCm, PerHour, Percent, Speed }
 
 test "a cloth with a band of birds, priced by hand" {
   band = Band { pattern: "birds", colors: ["red"], length_cm: 10 }
@@ -32,6 +32,55 @@ test "a cloth of 10 m by 100 m, all pattern, at a huge rate and share, isn't too
   expect quote.yarn.cost == 2_625_000  // 22,500 km of white and 120,000 km of red
   expect quote.minutes == 7500 + 23 * 90 + 23 * 600_000 + 15_000_000 + 22 * 12_000
   expect quote.prices.sell_at(quote.prices.lowest).weaver == 48_455_950_000
+}
+
+test "a piece isn't too large even if every figure is far beyond a real one, all at once" {
+  band = Band {
+    pattern: "birds",
+    colors: ["red", "white"],
+    length_cm: 0.01,
+    count: 1_000_000,
+    strands: 20,
+  }
+
+  piece = Piece {
+    ..plain_cloth(),
+    width_cm: 1000,
+    length_cm: 10_000,
+    warp_threads_per_cm: 100,
+    weft_rows_per_cm: 100,
+    warp_take_up_percent: 100,
+    extra_warp_cm: 1000,
+    stripes: [Stripe { color: "red", width_cm: 0.01, count: 50_000 }],
+    bands: [band],
+    finishing_minutes: 1_000_000,
+  }
+
+  // A speed is multiplied too, so a fast weaver could overflow as well as a slow one.
+  speed: Speed = each(1, 1_000_000)
+  weaver = Weaver {
+    max_panel_width_cm: 1,
+    warp_threads_per_hour: speed,
+    setup_minutes_per_panel: 10_000,
+    rows_per_hour: speed,
+    seam_cm_per_hour: speed,
+    pattern_cm2_per_hour: Map.of_pairs([("birds", speed)]),
+  }
+
+  costly = YarnPrice { meters: 1, price: 10_000 }
+  collective = Collective {
+    hourly_rate: 10_000,
+    share_percent: 90,
+    wholesale_markup_percent: 900,
+    retail_markup_percent: 900,
+    yarn_waste_percent: 100,
+    yarns: Map.of_pairs([("white", costly), ("red", costly)]),
+  }
+
+  quote = Quote.new(piece, weaver, collective)
+  expect quote.yarn.cost == 4_620_000_000_000  // 231,000 km, and as much again of waste
+  expect quote.prices.largest_discount(:retail) == 99
+  expect quote.prices.sell(:retail, 99).weaver == quote.prices.wage
 }
 
 test "any inputs at all get a quote or a refusal" (
