@@ -8,6 +8,20 @@
   itself. If a shop buys it, the wholesale split applies, whatever the shop then charges.
 - **Is her panel limit a finished width or a width on the loom?** Here it's a finished width, like
   every other dimension. If her cloth narrows in the wash, she should state the narrower figure.
+- **Should a longer warp take longer to wind?** Here warping is timed by the thread, so a 4 m warp
+  is paid the same as a 40 cm one. Likewise a row's time ignores its width, and a pattern's ignores
+  its strands. She's underpaid if she timed herself on a smaller piece. Speeds could be by the meter.
+- **May the largest discount count on a centavo of rounding?** Here it doesn't, so it's safe however
+  a seller rounds. With a price of 24.96 and a lowest price of 21.70, it's 13.06%. Up to 13.10% would
+  also round to 21.70, but is refused as cutting her wage, though an offer of 21.70 is accepted.
+- **Does she need thread counts for each panel?** Here they're for the whole piece, so two equal
+  panels can share 1,701 threads. Counting by panel would need to know where each stripe lies.
+- **Should a ground that's narrower than a thread be refused,** as such a stripe is? Here it isn't,
+  since three stripes of 33.33 cm are a natural way to fill 100 cm.
+- **Should a yarn's price of 0 be refused?** Here it's accepted, as for donated yarn. If it was only
+  a placeholder, that yarn comes out of her pay.
+- **Should names be matched more loosely?** Here "Añil" isn't "añil", and nor is an "añil" whose ñ is
+  stored as two characters, though it looks the same. The piece is refused for want of a price.
 
 ## Rules that must always hold
 1. No discount reduces the weaver's pay below her hours at the collective's chosen rate.
