@@ -6,7 +6,7 @@ protects the weaver's pay through markups and discounts. A small command drives 
 Her **wage** is her hours at the collective's rate. In each sale the collective takes its percentage,
 the yarn is repaid, and she gets the rest. The **lowest price** is the one that leaves her just her
 wage. Wholesale is a markup on that, retail is a markup on wholesale, and no sale may go below the
-lowest price. NOTES.md has the open questions and the finer rules.
+lowest price. NOTES.md has the finer rules.
 
 ## The command
 Build it with `stet build src/fairprice/main.stet -o tmp/fairprice`, and then:
@@ -45,6 +45,14 @@ Copy the three files in examples/ and put in your own figures, since theirs are 
 | Collective | `hourly_rate`, `share_percent` | Her rate, and its share of what the buyer pays |
 | | `wholesale_markup_percent`, `retail_markup_percent` | On the lowest price, and on the wholesale price |
 | | `yarns`, `yarn_waste_percent` | By color, the `meters` in a skein and its `price`, and an allowance for waste |
+
+As you fill them in:
+- A row's time ignores its width, and a pattern's ignores its strands. So time your rows on your
+  widest panel, and each pattern with the most strands that you use, or you may be underpaid.
+- A yarn's `price` may be 0, but that's for donated yarn alone. Yarn that was bought and is priced
+  at 0 comes out of the weaver's pay.
+- The names of colors and patterns are matched exactly. If a name is refused though it looks right,
+  copy it from one file to the other, since a letter such as ñ can be stored in two ways.
 
 ## The library
 In your own project, run `stet add DIR weavers/fairprice`, where DIR is this folder. Then start from
