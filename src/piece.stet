@@ -60,6 +60,18 @@ pub fn Piece.has_room_for_bands(self) -> Bool {
   true
 }
 
+pub spec fn length_of_a_thread(piece: Piece) -> Int {
+  woven = (piece.length_cm.units * (10_000 + piece.warp_take_up_percent.units)).ceil_div(10_000)
+  woven + piece.extra_warp_cm.units
+}
+
+// The length of one warp thread, in hundredths of a centimeter and before waste.
+internal fn Piece.thread_length(self) -> Int {
+  claim if succeeds { result == length_of_a_thread(self) }
+
+  exact.add(exact.increase(@length_cm.units, @warp_take_up_percent), @extra_warp_cm.units)
+}
+
 // How many threads or rows it takes to fill a distance, with a part of one counted as a whole one.
 pub fn count_across(distance: Length, density: Density) -> Count {
   claim if succeeds {

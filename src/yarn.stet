@@ -2,7 +2,7 @@
 
 import ./collective { Collective }
 import ./exact
-import ./piece { Band, Piece, count_across, has_a_band_of }
+import ./piece { Band, Piece, count_across, has_a_band_of, length_of_a_thread }
 import ./problem { Problem }
 import ./threads { ColorCount, Threads, width_of }
 import ./units { Amount, Length, Money, whole }
@@ -18,12 +18,7 @@ pub data Purchase { color: Text, meters: Int, cost: Amount }
 pub data Yarn { purchases: List<Purchase>, cost: Amount }
 
 spec fn warp_length_of(color: Str, counts: [ColorCount], piece: Piece) -> Int {
-  woven = (piece.length_cm.units * (10_000 + piece.warp_take_up_percent.units)).ceil_div(10_000)
-  counts.sum(each => if each.color == color {
-    (woven + piece.extra_warp_cm.units) * each.threads
-  } else {
-    0
-  })
+  counts.sum(each => if each.color == color { length_of_a_thread(piece) * each.threads } else { 0 })
 }
 
 // One strand across the piece, in each row of that much cloth.
@@ -134,8 +129,7 @@ fn lengths_by_color(piece: Piece, threads: Threads) -> Map<Text, Stretch> {
   }
 
   var lengths = Map<Text, Stretch>()
-  woven = exact.increase(piece.length_cm.units, piece.warp_take_up_percent)
-  thread_length = exact.add(woven, piece.extra_warp_cm.units)
+  thread_length = piece.thread_length()
   for at, each in threads.by_color {
     invariant every color: Text {
       (lengths.get(color) else 0) == warp_length_of(color, threads.by_color[..at], piece)
