@@ -41,6 +41,7 @@ Copy the three files in examples/ and put in your own figures, since theirs are 
 | | `extra_warp_cm` (0), `finishing_minutes` (0) | Fringe on each thread, and time for washing, knotting or a neckline |
 | Weaver | `max_panel_width_cm` | The widest finished panel that she weaves |
 | | `warp_threads_per_hour`, `setup_minutes_per_panel`, `rows_per_hour`, `seam_cm_per_hour` | Her pace at warping, setting up the loom, plain weave and joining |
+| | `timed_warp_cm` (optional) | The length of one thread of the warp on which she measured `warp_threads_per_hour`. If a piece's threads are longer, with their take-up and extra warp, warping takes longer in proportion. If they aren't, or this is left out, it's timed by the thread alone |
 | | `pattern_cm2_per_hour` (optional) | By pattern, the area that she fills in an hour. This time is added to the plain weave's |
 | Collective | `hourly_rate`, `share_percent` | Her rate, and its share of what the buyer pays |
 | | `wholesale_markup_percent`, `retail_markup_percent` | On the lowest price, and on the wholesale price |

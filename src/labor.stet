@@ -2,7 +2,7 @@
 
 import ./exact
 import ./panels { Panels }
-import ./piece { Band, Piece, bands_fit, count_across }
+import ./piece { Band, Piece, bands_fit, count_across, length_of_a_thread }
 import ./problem { Problem }
 import ./units { Count, Minutes, Speed, whole }
 import ./weaver { Weaver }
@@ -47,6 +47,15 @@ spec fn is_just_enough(minutes: Int, work: Int, per_hour: Int) -> Bool {
   (minutes - 1) * per_hour < work * 60 <= minutes * per_hour
 }
 
+spec fn is_just_enough_for_warp(minutes: Int, piece: Piece, weaver: Weaver, threads: Int) -> Bool {
+  speed = weaver.warp_threads_per_hour.units
+  if weaver.timed_warp_cm is some(timed) and length_of_a_thread(piece) > timed.units {
+    is_just_enough(minutes, threads * length_of_a_thread(piece) * 100, speed * timed.units)
+  } else {
+    is_just_enough(minutes, threads * 100, speed)
+  }
+}
+
 spec fn is_just_enough_for_band(time: BandTime, band: Band, piece: Piece, weaver: Weaver) -> Bool {
   speed = weaver.pattern_cm2_per_hour.get(band.pattern) else return false
   area = piece.width_cm.units * band.length_cm.units * band.count
@@ -64,7 +73,7 @@ pub spec fn covers_the_work(
 ) -> Bool {
   rows = panel_count * (piece.length_cm.units * piece.weft_rows_per_cm.units).ceil_div(10_000)
   seam_length = (panel_count - 1) * piece.length_cm.units
-  is_just_enough(labor.warping, thread_count * 100, weaver.warp_threads_per_hour.units)
+  is_just_enough_for_warp(labor.warping, piece, weaver, thread_count)
     and labor.setup == panel_count * weaver.setup_minutes_per_panel
     and is_just_enough(labor.weaving, rows * 100, weaver.rows_per_hour.units)
     and is_just_enough(labor.joining, seam_length, weaver.seam_cm_per_hour.units)
@@ -98,13 +107,26 @@ pub fn estimate(piece: Piece, weaver: Weaver, panels: Panels, thread_count: Coun
   rows = exact.multiply(count_across(piece.length_cm, piece.weft_rows_per_cm), panels.count)
   seam_length = exact.multiply(piece.length_cm.units, panels.seams())
   Labor {
-    warping: minutes_for(thread_count, 1, weaver.warp_threads_per_hour),
+    warping: time_warp(piece, weaver, thread_count),
     setup: exact.multiply(weaver.setup_minutes_per_panel, panels.count),
     weaving: minutes_for(rows, 1, weaver.rows_per_hour),
     patterns: piece.bands.map(band => time_band(band, piece, weaver)),
     joining: minutes_for(seam_length, 100, weaver.seam_cm_per_hour),
     finishing: piece.finishing_minutes,
   }
+}
+
+fn time_warp(piece: Piece, weaver: Weaver, thread_count: Count) -> Minutes {
+  claim if succeeds { is_just_enough_for_warp(result, piece, weaver, thread_count) }
+
+  speed = weaver.warp_threads_per_hour
+  length = piece.thread_length()
+  if weaver.timed_warp_cm is some(timed) and length > timed.units {
+    return minutes_for(exact.multiply(thread_count, length), timed.units, speed)
+  }
+
+  // A shorter warp is no quicker, since she still handles every thread.
+  minutes_for(thread_count, 1, speed)
 }
 
 fn time_band(band: Band, piece: Piece, weaver: Weaver) -> BandTime {

@@ -1,5 +1,6 @@
 import ./panels { divide }
 import ./samples { plain_cloth, sample_weaver }
+import ./units { Cm, Length }
 
 fn labor_for(piece: Piece, weaver: Weaver = sample_weaver()) -> Labor {
   estimate(piece, weaver, divide(piece.width_cm, weaver.max_panel_width_cm), 1600)
@@ -9,6 +10,10 @@ fn banded(bands: [Band]) -> Piece { Piece { ..plain_cloth(), bands } }
 
 fn minutes_by_band(bands: [Band]) -> List<Minutes> {
   labor_for(banded(bands)).patterns.map(band => band.minutes)
+}
+
+fn warping_for(piece: Piece, timed_warp_cm: Length) -> Minutes {
+  labor_for(piece, Weaver { ..sample_weaver(), timed_warp_cm }).warping
 }
 
 test "two panels are each set up and woven, and then joined" {
@@ -22,6 +27,27 @@ test "one panel needs no joining" {
   labor = labor_for(plain_cloth(), Weaver { ..sample_weaver(), max_panel_width_cm: 80 })
   expect labor
     == Labor { warping: 120, setup: 90, weaving: 360, patterns: [], joining: 0, finishing: 0 }
+}
+
+// The plain cloth's threads are 125 cm long.
+test "a warp that's longer than the one she timed takes longer, and no other task does" {
+  expect labor_for(plain_cloth(), Weaver { ..sample_weaver(), timed_warp_cm: 50 })
+    == Labor { ..labor_for(plain_cloth()), warping: 300 }
+  expect warping_for(plain_cloth(), 124.99) == 121
+}
+
+test "a warp that's no longer than the one she timed is timed by the thread" {
+  expect warping_for(plain_cloth(), each(125, 125.01, 500, Cm.units(Int.max_value()))) == 120
+}
+
+test "she winds a thread's take-up, rounded up, and its extra warp, which has no take-up" {
+  expect warping_for(Piece { ..plain_cloth(), extra_warp_cm: 125 }, 125) == 240
+  expect warping_for(Piece { ..plain_cloth(), length_cm: 0.01 }, 0.01) == 240
+}
+
+test "a warp whose time would overflow is refused" {
+  endless = Piece { ..plain_cloth(), extra_warp_cm: 1_000_000_000_000_000 }
+  expect warping_for(endless, 0.01) fails :too_large
 }
 
 test "each band is timed at her speed for its pattern, on top of the plain weave" {

@@ -61,6 +61,7 @@ test "a piece isn't too large even if every figure is far beyond a real one, all
   weaver = Weaver {
     max_panel_width_cm: 1,
     warp_threads_per_hour: speed,
+    timed_warp_cm: each(none, 1, 20_000),
     setup_minutes_per_panel: 10_000,
     rows_per_hour: speed,
     seam_cm_per_hour: speed,
@@ -135,6 +136,7 @@ data Job {
   streaks: List<Streak>,
   motifs: List<Motif>,
   warping: Pace,
+  timed: Wide?,
   weaving: Pace,
   brocading: Pace,
   joining: Pace,
@@ -175,6 +177,7 @@ fn Job.quote(self) -> Quote {
   weaver = Weaver {
     max_panel_width_cm: Cm.units(@limit),
     warp_threads_per_hour: PerHour.units(@warping),
+    timed_warp_cm: if @timed is some(timed) { Cm.units(timed) } else { none },
     setup_minutes_per_panel: 70,
     rows_per_hour: PerHour.units(@weaving),
     seam_cm_per_hour: PerHour.units(@joining),
@@ -203,8 +206,17 @@ fn Job.width_of(self, dye: Dye) -> Int {
   if dye == @ground { stripes + @width - @striped_width() } else { stripes }
 }
 
+fn Job.thread_length(self) -> Int { @length + up(@length * @take_up, 10_000) + @extra }
+
+fn Job.warping_minutes(self) -> Int {
+  threads = up(@width * @threads, 10_000)
+  by_thread = up(threads * 6000, @warping)
+  timed = @timed else return by_thread
+  max(by_thread, up(threads * @thread_length() * 6000, @warping * timed))
+}
+
 fn Job.minutes(self, panel_count: Int) -> Int {
-  var minutes = 25 + up(up(@width * @threads, 10_000) * 6000, @warping)
+  var minutes = 25 + @warping_minutes()
   minutes += panel_count * 70
   minutes += up(panel_count * up(@length * @rows, 10_000) * 6000, @weaving)
   minutes += up((panel_count - 1) * @length * 60, @joining)
@@ -217,7 +229,7 @@ fn Job.minutes(self, panel_count: Int) -> Int {
 }
 
 fn Job.meters_of(self, dye: Dye, warp_threads: Int) -> Int {
-  var length = warp_threads * (@length + up(@length * @take_up, 10_000) + @extra)
+  var length = warp_threads * @thread_length()
   if dye == @weft { length += up(@length * @rows, 10_000) * @width }
   for motif in @motifs {
     passes = up(motif.length * @rows, 10_000) * motif.count * motif.strands

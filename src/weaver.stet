@@ -6,6 +6,7 @@ import ./units { Length, Minutes, Speed }
 pub data Weaver is Json {
   max_panel_width_cm: Length,
   warp_threads_per_hour: Speed,
+  timed_warp_cm: Length? = none,     // one thread of the warp on which she measured that speed
   setup_minutes_per_panel: Minutes,  // lashing on the warp and tying the heddle
   rows_per_hour: Speed,              // plain weave, across one panel
   seam_cm_per_hour: Speed,
