@@ -1,6 +1,7 @@
 {
   "max_panel_width_cm": 42,
   "warp_threads_per_hour": 600,
+  "timed_warp_cm": 160,
   "setup_minutes_per_panel": 120,
   "rows_per_hour": 110,
   "seam_cm_per_hour": 45,
