@@ -73,6 +73,10 @@ Proved, for every piece, weaver and collective that `Quote.new` is given:
   rate. The yarn, the collective's share and her pay add up to exactly what the buyer pays.
 - **Her hours.** Warping, setting up, weaving, each band, joining and finishing each get the time
   that they take at her stated speeds, rounded up to a whole minute, and no more.
+- **A long warp.** If she gives `timed_warp_cm`, her warping time is enough to wind the whole length
+  of every thread at the pace that she measured. Of two quotes that differ only in whether she gives
+  it, the one with it never has fewer hours or a lower wage, and every task but warping takes the
+  same time in both.
 - **Panels.** None is wider than her limit, they add up to the piece's width, and fewer wouldn't do.
 - **Threads.** The counts are whole numbers, and those by color add up to the total. Each color of
   the warp is listed once, and is less than one thread from its exact part by width. It has at least

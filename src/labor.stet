@@ -148,3 +148,31 @@ fn minutes_for(work: Int, scale: Count, speed: Speed) -> Minutes {
 
   exact.scale_up(work, 60 * 100, exact.multiply(speed.units, scale))
 }
+
+// Compares the times for one piece, with and without her `timed_warp_cm`.
+pub proof fn only_warping_grows(
+  timed: Labor,
+  untimed: Labor,
+  piece: Piece,
+  weaver: Weaver,
+  panel_count: Count,
+  thread_count: Count,
+) {
+  require covers_the_work(timed, piece, weaver, panel_count, thread_count)
+  require covers_the_work(
+    untimed,
+    piece,
+    Weaver { ..weaver, timed_warp_cm: none },
+    panel_count,
+    thread_count,
+  )
+
+  claim timed == Labor { ..untimed, warping: timed.warping }
+  claim minutes_in(timed) >= minutes_in(untimed)
+
+  prove timed.warping >= untimed.warping
+  prove timed.weaving == untimed.weaving
+  prove timed.joining == untimed.joining
+  prove every i in 0..piece.bands.size { timed.patterns[i] == untimed.patterns[i] }
+  prove timed.patterns == untimed.patterns
+}

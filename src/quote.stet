@@ -118,6 +118,39 @@ pub proof fn no_agreed_price_underpays_her(
   }
 }
 
+// At the pace that she measured, her warping time is enough to wind every thread from end to end.
+pub proof fn the_whole_warp_is_paid_for(piece: Piece, weaver: Weaver, collective: Collective) {
+  // In millionths of a centimeter, so that nothing is rounded.
+  spec thread = piece.length_cm.units * (10_000 + piece.warp_take_up_percent.units)
+    + piece.extra_warp_cm.units * 10_000
+
+  claim if weaver.timed_warp_cm is some(timed)
+      and Quote.new(piece, weaver, collective) returns quote {
+    quote.labor.warping * weaver.warp_threads_per_hour.units * timed.units * 100
+      >= quote.threads.total * thread * 60
+  }
+}
+
+// Saying what she timed herself on can only add to her hours, and only by warping.
+pub proof fn a_timed_warp_only_adds_warping(piece: Piece, weaver: Weaver, collective: Collective) {
+  spec without = Weaver { ..weaver, timed_warp_cm: none }
+
+  claim if Quote.new(piece, weaver, collective) returns timed
+      and Quote.new(piece, without, collective) returns untimed {
+    timed.minutes >= untimed.minutes
+      and timed.prices.wage >= untimed.prices.wage
+      and timed.labor == Labor { ..untimed.labor, warping: timed.labor.warping }
+  }
+
+  if Quote.new(piece, weaver, collective) returns timed
+      and Quote.new(piece, without, collective) returns untimed {
+    prove timed.panels.count == untimed.panels.count
+    labor.only_warping_grows(
+      timed.labor, untimed.labor, piece, weaver, timed.panels.count, timed.threads.total,
+    )
+  }
+}
+
 // Yarn that's left out would come out of her pay. So each color that she names has a price, and the
 // quote pays for at least a meter of it.
 pub proof fn no_color_goes_unpaid(
