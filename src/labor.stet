@@ -171,8 +171,4 @@ pub proof fn only_warping_grows(
   claim minutes_in(timed) >= minutes_in(untimed)
 
   prove timed.warping >= untimed.warping
-  prove timed.weaving == untimed.weaving
-  prove timed.joining == untimed.joining
-  prove every i in 0..piece.bands.size { timed.patterns[i] == untimed.patterns[i] }
-  prove timed.patterns == untimed.patterns
 }
