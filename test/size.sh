@@ -40,6 +40,11 @@ grep -Eq '^  total +2050000$' out
 # Each color has 20.5 threads' worth of width, and the printed counts still add up.
 [ "$(awk '/^Yarn/ { exit } /^  c[0-9]/ { sum += $2 } END { print sum }' out)" = 2050000 ]
 
+# Its threads are 110,000 cm long, so they take far longer than the 130 cm on which she timed herself.
+sed 's/^{$/{ "timed_warp_cm": 130,/' weaver > timed
+"$PROGRAM" piece --weaver timed --collective collective > out
+grep -Eq '^  warping +2168269:14$' out
+
 # A quote that couldn't be written isn't reported as a success.
 if [ -c /dev/full ]; then
   code=0
