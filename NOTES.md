@@ -1,14 +1,18 @@
 # Notes
 
 ## Open questions
-None.
+- Should a layout be refused if one of its panels gets no thread? That takes a panel narrower than a
+  thread. The ticket doesn't list it, so it's priced, and that panel has no runs and no color changes.
+- Should a layout's stripe take a `count`, as one in `stripes` does? The ticket shows none, and six
+  red stripes side by side would be one wide one, so it's refused as an unknown field.
 
 ## Rules that must always hold
 1. No discount reduces the weaver's pay below her hours at the collective's chosen rate.
 2. All of her work is in those hours, at her own speeds, and rounding never takes any away.
 3. No panel is wider than her stated limit, and the panels together are as wide as the piece.
-4. Thread counts are whole numbers, and the counts by color add up to the total. Each color gets its
-   part by width, to within a thread, and rounding never leaves a stripe without a thread.
+4. Thread counts are whole numbers, and the counts by color add up to the total. Rounding never
+   leaves a stripe without a thread. Without a layout, each color gets its part by width, to within a
+   thread. With one, each stripe and each panel does, and is off by one thread at most.
 5. Every centavo of a sale goes to the yarn, the collective or the weaver.
 6. The largest discount that's quoted can be given, and no larger one can.
 7. No yarn and no pattern is priced at nothing because its price or its speed is missing. All of
@@ -16,6 +20,11 @@ None.
 8. If she gives `timed_warp_cm`, she's paid for winding the whole length of the warp at the pace that
    she measured.
 9. Giving `timed_warp_cm` never lowers her hours, and changes no task's time but warping.
+10. The plan is the warp that's priced: every thread is in one run of one panel, and each color's runs
+    add up to the count that its yarn is bought for.
+11. Every stripe of a layout gets a thread, in the order that she gave, and a mirrored warp's colors
+    read the same from either edge.
+12. She's paid for every color change in the plan.
 
 ## Other rules
 - The collective's share is a percentage of what the buyer really pays. So the markups raise her pay
@@ -28,8 +37,17 @@ None.
 - Threads, rows, each task's minutes, each color's meters and its cost, the wage and the markups are
   rounded up. The collective's share and the amount of a discount are rounded down.
 - Thread counts are for the whole piece, so two equal panels can share 1,701 threads.
-- Threads are shared among the colors by width. Those left over go to the colors that lost the most
-  in rounding, and in a tie to the earlier stripe's color, with the ground last.
+- Without a layout, threads are shared among the colors by width. Those left over go to the colors
+  that lost the most in rounding, and in a tie to the earlier stripe's color, with the ground last.
+- With a layout, the piece's width is divided equally among its threads, and each belongs to the
+  stripe or ground, and to the panel, that holds its center. A center that's exactly on an edge or a
+  seam goes toward the piece's middle, and at the very middle it goes left.
+- The wider panels are on the left, and a seam may cut a stripe.
+- A run is all the neighboring threads of one color in a panel, and is never empty. Each run after a
+  panel's first is a color change. They're timed together, and rounded up to a minute once.
+- A layout is refused if the piece also has a stripe in `stripes` (an empty list is fine), if a group
+  has no stripes, if it has more than 10,000 stripes once repeated and mirrored, if it takes more than
+  100 panels, or if its plan has a color change and she has no `color_changes_per_hour`.
 - A ground that's narrower than a thread is accepted, and may get 0 threads. It's still listed, and
   still needs a price. If the stripes leave no ground, it needs none.
 - A piece is refused if its stripes are wider than it is, if its bands are longer than it is, or if
