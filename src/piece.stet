@@ -22,6 +22,21 @@ pub data Piece is Json {
 // A stripe of colored warp, which runs the whole length of the piece.
 pub data Stripe { color: Text, width_cm: Length, count: Count = 1 }
 
+pub const max_layout_stripes = 10_000  // once they're repeated and mirrored
+
+// Where each stripe goes. The groups run from the left edge, and ground fills what's left.
+pub data Layout {
+  mirrored: Bool = false,  // whether the same stripes also run inward from the right edge
+  groups: List<StripeGroup> = [],
+}
+
+pub data StripeGroup { stripes: LayoutStripes, repeat: Count = 1 }
+
+pub type LayoutStripes = List<LayoutStripe> where it.size > 0, "needs at least one stripe"
+
+// Unlike a Stripe it has no count, since copies of it side by side would be one wide stripe.
+pub data LayoutStripe { color: Text, width_cm: Length }
+
 // A band of hand-inserted pattern, which runs across every panel.
 pub data Band {
   pattern: Text,   // one of the patterns that the weaver has a speed for
@@ -58,6 +73,10 @@ pub fn Piece.has_room_for_bands(self) -> Bool {
   }
 
   true
+}
+
+internal fn is_narrower_than_a_thread(width: Length, density: Density) -> Bool {
+  i128(width.units) * density.units < 10_000
 }
 
 pub spec fn length_of_a_thread(piece: Piece) -> Int {

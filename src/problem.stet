@@ -1,5 +1,7 @@
 // The reasons why a piece can't be priced.
 
+import ./piece { max_layout_stripes }
+
 pub type Problem =
   | stripes_too_wide
   | stripe_too_thin(color: Text)
@@ -7,6 +9,8 @@ pub type Problem =
   | unknown_pattern(pattern: Text)
   | unknown_color(color: Text)
   | too_large
+  | layout_with_stripes
+  | too_many_stripes
 
 pub Problem is Shown {
   fn text(self) -> Text {
@@ -17,6 +21,9 @@ pub Problem is Shown {
       :unknown_pattern(pattern) => "the weaver has no speed for the pattern \"{pattern}\""
       :unknown_color(color) => "the collective has no price for the yarn \"{color}\""
       :too_large => "the numbers are too large to price exactly"
+      :layout_with_stripes => "give a layout or stripes, and not both"
+      :too_many_stripes =>
+        "the layout has more than {max_layout_stripes.with_commas()} stripes in all"
     }
   }
 }

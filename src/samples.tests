@@ -1,7 +1,8 @@
 // Inputs that the tests share, with round numbers so that results can be checked by hand.
 
 import ./collective { Collective, YarnPrice }
-import ./piece { Piece }
+import ./piece { LayoutStripe, Piece, StripeGroup }
+import ./units { Count, Length }
 import ./weaver { Weaver }
 
 pub fn plain_cloth() -> Piece {
@@ -13,6 +14,13 @@ pub fn plain_cloth() -> Piece {
     warp_take_up_percent: 25,
     weft_color: "white",
     ground_color: "white",
+  }
+}
+
+pub fn group_of(stripes: [(Str, Length)], repeat: Count = 1) -> StripeGroup {
+  StripeGroup {
+    stripes: stripes.map(((color, width_cm)) => LayoutStripe { color, width_cm }),
+    repeat,
   }
 }
 

@@ -1,7 +1,7 @@
 // Counts the warp threads of each color.
 
 import decimal
-import ./piece { Piece, Stripe, count_across, has_a_stripe_of }
+import ./piece { Piece, Stripe, count_across, has_a_stripe_of, is_narrower_than_a_thread }
 import ./problem { Problem }
 import ./units { Count, Density }
 
@@ -115,7 +115,7 @@ fn widths_by_color(piece: Piece) -> Map<Text, Int> {
       (widths.get(color) else 0) == striped_width_of(color, piece.stripes[..at])
     }
 
-    if i128(stripe.width_cm.units) * piece.warp_threads_per_cm.units < 10_000 {
+    if is_narrower_than_a_thread(stripe.width_cm, piece.warp_threads_per_cm) {
       fail Problem.stripe_too_thin(stripe.color)
     }
 
