@@ -30,3 +30,8 @@ pub fn divide(width: Length, limit: Length) -> Panels {
 }
 
 pub fn Panels.seams(self) -> Int { @count - 1 }
+
+// The width of each panel, from left to right.
+internal fn Panels.widths(self) -> List<Length> {
+  @groups.flat_map(group => List.filled(group.count, group.width))
+}

@@ -23,6 +23,7 @@ pub data Piece is Json {
 pub data Stripe { color: Text, width_cm: Length, count: Count = 1 }
 
 pub const max_layout_stripes = 10_000  // once they're repeated and mirrored
+pub const max_layout_panels = 100
 
 // Where each stripe goes. The groups run from the left edge, and ground fills what's left.
 pub data Layout {

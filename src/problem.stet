@@ -1,6 +1,6 @@
 // The reasons why a piece can't be priced.
 
-import ./piece { max_layout_stripes }
+import ./piece { max_layout_panels, max_layout_stripes }
 
 pub type Problem =
   | stripes_too_wide
@@ -11,6 +11,7 @@ pub type Problem =
   | too_large
   | layout_with_stripes
   | too_many_stripes
+  | too_many_panels
 
 pub Problem is Shown {
   fn text(self) -> Text {
@@ -24,6 +25,7 @@ pub Problem is Shown {
       :layout_with_stripes => "give a layout or stripes, and not both"
       :too_many_stripes =>
         "the layout has more than {max_layout_stripes.with_commas()} stripes in all"
+      :too_many_panels => "the layout takes more than {max_layout_panels} panels"
     }
   }
 }
