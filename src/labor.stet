@@ -12,6 +12,7 @@ pub data BandTime { pattern: Text, minutes: Minutes }
 // The minutes for each task. `patterns` has an entry for each of the piece's bands, in order.
 pub data Labor {
   warping: Minutes,
+  color_changes: Minutes = 0,
   setup: Minutes,
   weaving: Minutes,
   patterns: List<BandTime>,
@@ -21,6 +22,7 @@ pub data Labor {
 
 pub spec fn minutes_in(labor: Labor) -> Int {
   labor.warping
+    + labor.color_changes
     + labor.setup
     + labor.weaving
     + labor.patterns.sum(band => band.minutes)
@@ -33,7 +35,7 @@ pub fn Labor.total(self) -> Minutes fails Problem {
   claim if succeeds { result == minutes_in(self) }
 
   var total: Minutes = 0
-  for minutes in [@warping, @setup, @weaving, @joining, @finishing] {
+  for minutes in [@warping, @color_changes, @setup, @weaving, @joining, @finishing] {
     total = exact.add(total, minutes)
   }
 
@@ -56,6 +58,11 @@ spec fn is_just_enough_for_warp(minutes: Int, piece: Piece, weaver: Weaver, thre
   }
 }
 
+spec fn is_just_enough_for_changes(minutes: Int, weaver: Weaver, change_count: Int) -> Bool {
+  speed = weaver.color_changes_per_hour else return change_count == 0 and minutes == 0
+  is_just_enough(minutes, change_count * 100, speed.units)
+}
+
 spec fn is_just_enough_for_band(time: BandTime, band: Band, piece: Piece, weaver: Weaver) -> Bool {
   speed = weaver.pattern_cm2_per_hour.get(band.pattern) else return false
   area = piece.width_cm.units * band.length_cm.units * band.count
@@ -70,10 +77,12 @@ pub spec fn covers_the_work(
   weaver: Weaver,
   panel_count: Int,
   thread_count: Int,
+  change_count: Int,
 ) -> Bool {
   rows = panel_count * (piece.length_cm.units * piece.weft_rows_per_cm.units).ceil_div(10_000)
   seam_length = (panel_count - 1) * piece.length_cm.units
   is_just_enough_for_warp(labor.warping, piece, weaver, thread_count)
+    and is_just_enough_for_changes(labor.color_changes, weaver, change_count)
     and labor.setup == panel_count * weaver.setup_minutes_per_panel
     and is_just_enough(labor.weaving, rows * 100, weaver.rows_per_hour.units)
     and is_just_enough(labor.joining, seam_length, weaver.seam_cm_per_hour.units)
@@ -94,12 +103,25 @@ pub spec fn has_problem(piece: Piece, weaver: Weaver, problem: Problem) -> Bool 
   }
 }
 
-pub fn estimate(piece: Piece, weaver: Weaver, panels: Panels, thread_count: Count) -> Labor {
+pub fn estimate(
+  piece: Piece,
+  weaver: Weaver,
+  panels: Panels,
+  thread_count: Count,
+  change_count: Size,
+) -> Labor {
   claim if succeeds {
-    bands_fit(piece) and covers_the_work(result, piece, weaver, panels.count, thread_count)
+    bands_fit(piece)
+      and covers_the_work(result, piece, weaver, panels.count, thread_count, change_count)
   }
 
-  claim if fails Problem(problem) { problem is :too_large or has_problem(piece, weaver, problem) }
+  claim if fails Problem(problem) {
+    problem is :too_large
+      or has_problem(piece, weaver, problem)
+      or (problem is :no_color_change_speed
+        and change_count > 0
+        and weaver.color_changes_per_hour is none)
+  }
 
   if not piece.has_room_for_bands() { fail Problem.bands_too_long }
 
@@ -108,6 +130,7 @@ pub fn estimate(piece: Piece, weaver: Weaver, panels: Panels, thread_count: Coun
   seam_length = exact.multiply(piece.length_cm.units, panels.seams())
   Labor {
     warping: time_warp(piece, weaver, thread_count),
+    color_changes: time_color_changes(weaver, change_count),
     setup: exact.multiply(weaver.setup_minutes_per_panel, panels.count),
     weaving: minutes_for(rows, 1, weaver.rows_per_hour),
     patterns: piece.bands.map(band => time_band(band, piece, weaver)),
@@ -127,6 +150,15 @@ fn time_warp(piece: Piece, weaver: Weaver, thread_count: Count) -> Minutes {
 
   // A shorter warp is no quicker, since she still handles every thread.
   minutes_for(thread_count, 1, speed)
+}
+
+fn time_color_changes(weaver: Weaver, change_count: Size) -> Minutes {
+  claim if succeeds { is_just_enough_for_changes(result, weaver, change_count) }
+
+  if change_count == 0 { return 0 }
+
+  speed = weaver.color_changes_per_hour else fail Problem.no_color_change_speed
+  minutes_for(change_count, 1, speed)
 }
 
 fn time_band(band: Band, piece: Piece, weaver: Weaver) -> BandTime {
@@ -157,14 +189,16 @@ pub proof fn only_warping_grows(
   weaver: Weaver,
   panel_count: Count,
   thread_count: Count,
+  change_count: Int,
 ) {
-  require covers_the_work(timed, piece, weaver, panel_count, thread_count)
+  require covers_the_work(timed, piece, weaver, panel_count, thread_count, change_count)
   require covers_the_work(
     untimed,
     piece,
     Weaver { ..weaver, timed_warp_cm: none },
     panel_count,
     thread_count,
+    change_count,
   )
 
   claim timed == Labor { ..untimed, warping: timed.warping }

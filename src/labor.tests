@@ -2,8 +2,8 @@ import ./panels { divide }
 import ./samples { plain_cloth, sample_weaver }
 import ./units { Cm, Length }
 
-fn labor_for(piece: Piece, weaver: Weaver = sample_weaver()) -> Labor {
-  estimate(piece, weaver, divide(piece.width_cm, weaver.max_panel_width_cm), 1600)
+fn labor_for(piece: Piece, weaver: Weaver = sample_weaver(), change_count: Size = 0) -> Labor {
+  estimate(piece, weaver, divide(piece.width_cm, weaver.max_panel_width_cm), 1600, change_count)
 }
 
 fn banded(bands: [Band]) -> Piece { Piece { ..plain_cloth(), bands } }
@@ -48,6 +48,19 @@ test "she winds a thread's take-up, rounded up, and its extra warp, which has no
 test "a warp whose time would overflow is refused" {
   endless = Piece { ..plain_cloth(), extra_warp_cm: 1_000_000_000_000_000 }
   expect warping_for(endless, 0.01) fails :too_large
+}
+
+test "color changes are timed together, however long a warp she timed" {
+  weaver = Weaver { ..sample_weaver(), color_changes_per_hour: 40, timed_warp_cm: each(none, 50) }
+  plain = labor_for(plain_cloth(), weaver)
+  changing = labor_for(plain_cloth(), weaver, change_count: 5)
+  expect plain.color_changes == 0
+  expect changing == Labor { ..plain, color_changes: 8 }
+  expect changing.total() == plain.total() + 8
+}
+
+test "a color change that she has no speed for is refused" {
+  expect labor_for(plain_cloth(), change_count: 1) fails :no_color_change_speed
 }
 
 test "each band is timed at her speed for its pattern, on top of the plain weave" {

@@ -12,6 +12,7 @@ pub type Problem =
   | layout_with_stripes
   | too_many_stripes
   | too_many_panels
+  | no_color_change_speed
 
 pub Problem is Shown {
   fn text(self) -> Text {
@@ -26,6 +27,8 @@ pub Problem is Shown {
       :too_many_stripes =>
         "the layout has more than {max_layout_stripes.with_commas()} stripes in all"
       :too_many_panels => "the layout takes more than {max_layout_panels} panels"
+      :no_color_change_speed =>
+        "the layout has color changes, and the weaver has no \"color_changes_per_hour\""
     }
   }
 }

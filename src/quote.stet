@@ -50,7 +50,7 @@ pub fn Quote.new(piece: Piece, weaver: Weaver, collective: Collective) -> Quote 
   }
 
   claim if succeeds {
-    labor.covers_the_work(result.labor, piece, weaver, result.panels.count, result.threads.total)
+    labor.covers_the_work(result.labor, piece, weaver, result.panels.count, result.threads.total, 0)
       and result.minutes == labor.minutes_in(result.labor)
   }
 
@@ -66,7 +66,7 @@ pub fn Quote.new(piece: Piece, weaver: Weaver, collective: Collective) -> Quote 
   layout = panels.divide(piece.width_cm, weaver.max_panel_width_cm)
   warp = threads.count(piece)
   materials = yarn.estimate(piece, warp, collective)
-  work = labor.estimate(piece, weaver, layout, warp.total)
+  work = labor.estimate(piece, weaver, layout, warp.total, change_count: 0)
   minutes = work.total()
   Quote {
     panels: layout,
@@ -146,7 +146,13 @@ pub proof fn a_timed_warp_only_adds_warping(piece: Piece, weaver: Weaver, collec
       and Quote.new(piece, without, collective) returns untimed {
     prove timed.panels.count == untimed.panels.count
     labor.only_warping_grows(
-      timed.labor, untimed.labor, piece, weaver, timed.panels.count, timed.threads.total,
+      timed.labor,
+      untimed.labor,
+      piece,
+      weaver,
+      timed.panels.count,
+      timed.threads.total,
+      0,
     )
   }
 }
