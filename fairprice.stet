@@ -9,10 +9,12 @@ import ./src/collective
 import ./src/labor
 import ./src/panels
 import ./src/piece
+import ./src/plan
 import ./src/prices
 import ./src/problem
 import ./src/quote
 import ./src/report
+import ./src/sections
 import ./src/threads
 import ./src/units
 import ./src/weaver
@@ -21,6 +23,10 @@ import ./src/yarn
 // What a member and her collective enter.
 pub type Piece = piece.Piece
 pub type Stripe = piece.Stripe
+pub type Layout = piece.Layout
+pub type StripeGroup = piece.StripeGroup
+pub type LayoutStripes = piece.LayoutStripes
+pub type LayoutStripe = piece.LayoutStripe
 pub type Band = piece.Band
 pub type Colors = piece.Colors
 pub type Weaver = weaver.Weaver
@@ -33,6 +39,10 @@ pub type Panels = panels.Panels
 pub type PanelGroup = panels.PanelGroup
 pub type Threads = threads.Threads
 pub type ColorCount = threads.ColorCount
+pub type Plan = plan.Plan
+pub type PanelPlan = plan.PanelPlan
+pub type Run = plan.Run
+pub type SharedColor = sections.SharedColor
 pub type Yarn = yarn.Yarn
 pub type Purchase = yarn.Purchase
 pub type Labor = labor.Labor

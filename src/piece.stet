@@ -15,6 +15,7 @@ pub data Piece is Json {
   weft_color: Text,
   ground_color: Text,  // the warp wherever there's no stripe
   stripes: List<Stripe> = [],
+  layout: Layout? = none,  // in place of `stripes`, to get a plan for each panel
   bands: List<Band> = [],
   finishing_minutes: Minutes = 0,  // washing, fringes, a neckline and so on
 }

@@ -4,8 +4,10 @@ import ./collective { Collective }
 import ./labor { Labor }
 import ./panels { Panels }
 import ./piece { Piece, bands_fit, has_a_band_of, has_a_stripe_of }
+import ./plan { Plan }
 import ./prices { Channel, Prices, Sale }
 import ./problem { Problem }
+import ./sections
 import ./threads { Threads }
 import ./units { Amount, Discount, Minutes }
 import ./weaver { Weaver }
@@ -14,6 +16,7 @@ import ./yarn { Yarn }
 pub type Quote {
   pub readonly panels: Panels,
   pub readonly threads: Threads,
+  pub readonly plan: Plan?,  // for a piece with a layout
   pub readonly yarn: Yarn,
   pub readonly labor: Labor,
   pub readonly minutes: Minutes,  // all of the labor
@@ -46,12 +49,18 @@ pub fn Quote.new(piece: Piece, weaver: Weaver, collective: Collective) -> Quote 
     result.threads.by_color.sum(each => each.threads) == result.threads.total
       and result.threads.total
         == (piece.width_cm.units * piece.warp_threads_per_cm.units).ceil_div(10_000)
-      and threads.follows_the_stripes(result.threads, piece)
+      and (piece.layout is not none or threads.follows_the_stripes(result.threads, piece))
   }
 
   claim if succeeds {
-    labor.covers_the_work(result.labor, piece, weaver, result.panels.count, result.threads.total, 0)
-      and result.minutes == labor.minutes_in(result.labor)
+    labor.covers_the_work(
+      result.labor,
+      piece,
+      weaver,
+      result.panels.count,
+      result.threads.total,
+      changes_in(result),
+    ) and result.minutes == labor.minutes_in(result.labor)
   }
 
   claim if succeeds {
@@ -63,20 +72,30 @@ pub fn Quote.new(piece: Piece, weaver: Weaver, collective: Collective) -> Quote 
     prices.follows_the_terms(result.prices, result.minutes, collective)
   }
 
-  layout = panels.divide(piece.width_cm, weaver.max_panel_width_cm)
-  warp = threads.count(piece)
+  division = panels.divide(piece.width_cm, weaver.max_panel_width_cm)
+  (warp, winding) = work_out_warp(piece, division)
+  change_count = winding?.color_changes() else 0
   materials = yarn.estimate(piece, warp, collective)
-  work = labor.estimate(piece, weaver, layout, warp.total, change_count: 0)
+  work = labor.estimate(piece, weaver, division, warp.total, change_count)
   minutes = work.total()
   Quote {
-    panels: layout,
+    panels: division,
     threads: warp,
+    plan: winding,
     yarn: materials,
     labor: work,
     minutes,
     prices: Prices.new(materials.cost, minutes, collective),
   }
 }
+
+fn work_out_warp(piece: Piece, division: Panels) -> (Threads, Plan?) {
+  layout = piece.layout else return (threads.count(piece), none)
+  (warp, winding) = plan.draw(sections.spread(layout, piece), piece, division)
+  (warp, winding)
+}
+
+spec fn changes_in(quote: Quote) -> Int { quote.plan?.color_changes() else 0 }
 
 // Whether she gets all that's left of the buyer's money, and that pays for her hours at the rate.
 spec fn pays_her_hours(sale: Sale, quote: Quote, collective: Collective) -> Bool {
@@ -152,7 +171,7 @@ pub proof fn a_timed_warp_only_adds_warping(piece: Piece, weaver: Weaver, collec
       weaver,
       timed.panels.count,
       timed.threads.total,
-      0,
+      changes_in(timed),
     )
   }
 }

@@ -1,6 +1,6 @@
 import ./collective { YarnPrice }
-import ./piece { Band, Stripe }
-import ./samples { plain_cloth, sample_collective, sample_weaver }
+import ./piece { Band, Layout, Stripe }
+import ./samples { group_of, plain_cloth, sample_collective, sample_weaver }
 import ./units { Cm, Money, PerCm, PerHour, Percent, Speed }
 
 test "a cloth with a band of birds, priced by hand" {
@@ -14,6 +14,20 @@ test "a cloth with a band of birds, priced by hand" {
   expect quote.prices.lowest == 1007.19
   expect quote.prices.wholesale == 1258.99
   expect quote.prices.retail == 2517.98
+}
+
+test "a layout's colors need prices, and so does its ground unless the stripes cover it" {
+  weaver = Weaver { ..sample_weaver(), color_changes_per_hour: 40 }
+  var piece = Piece { ..plain_cloth(), layout: Layout { groups: [group_of([("gold", 1)])] } }
+  expect Quote.new(piece, weaver, sample_collective()) fails :unknown_color("gold")
+
+  piece.ground_color = "gold"
+  piece.layout = Layout { groups: [group_of([("red", 79.99)])] }
+  expect Quote.new(piece, weaver, sample_collective()) fails :unknown_color("gold")
+
+  piece.layout = Layout { groups: [group_of([("red", 80)])] }
+  expect Quote.new(piece, weaver, sample_collective()).yarn.purchases.map(each => each.color)
+    == ["red", "white"]
 }
 
 test "a cloth of 10 m by 100 m, all pattern, at a huge rate and share, isn't too large" {
@@ -96,11 +110,16 @@ test "any inputs at all get a quote or a refusal" (
   }
 
   accents = piece.stripes.map(stripe => stripe.color) + piece.bands.flat_map(band => band.colors)
-  for color in [piece.ground_color, piece.weft_color] + accents {
+  laid_out = (piece.layout else Layout {}).groups.flat_map(
+    group => group.stripes.map(stripe => stripe.color)
+  )
+  for color in [piece.ground_color, piece.weft_color] + accents + laid_out {
     stocked.yarns[color] = YarnPrice { meters: 1000, price: 10 }
   }
 
-  quote = Quote.new(piece, skilled, stocked) catch _ { return }
+  // A piece with both stripes and a layout is refused at once, so each is also tried alone.
+  tried = each(piece, Piece { ..piece, layout: none }, Piece { ..piece, stripes: [] })
+  quote = Quote.new(tried, skilled, stocked) catch _ { return }
   expect quote.prices.sell(:retail).weaver >= quote.prices.wage
 }
 

@@ -1,6 +1,7 @@
 // Lays out a quote as plain text, for a weaver to read.
 
 import unicode
+import ./plan { Plan }
 import ./prices { Channel, Prices, Sale }
 import ./quote { Quote }
 import ./units { Minutes }
@@ -11,14 +12,16 @@ const max_name_bytes = 100
 pub fn describe(quote: Quote) -> Text {
   claim never panics
 
-  [
-    panels_table(quote),
-    warp_table(quote),
+  var tables: List<Text> = [panels_table(quote), warp_table(quote)]
+  if quote.plan is some(plan) { tables.append(plan_tables(plan)) }
+  tables.append([
     yarn_table(quote),
     work_table(quote),
     prices_table(quote.prices),
     discounts_table(quote.prices),
-  ].join("\n")
+  ])
+
+  tables.join("\n")
 }
 
 pub fn describe_sale(sale: Sale) -> Text {
@@ -40,6 +43,19 @@ fn warp_table(quote: Quote) -> Text {
   tabulate(rows)
 }
 
+fn plan_tables(plan: Plan) -> List<Text> {
+  var tables = List<Text>()
+  for at, panel in plan.panels {
+    title = "Panel {at + 1}: {panel.width} x {plan.thread_length} cm"
+    var rows: List<List<Text>> = [[title, "threads"]]
+    for run in panel.runs { rows.push(["  {shortened(run.color)}", "{run.threads}"]) }
+    rows.push(["  total", "{panel.threads}"])
+    tables.push(tabulate(rows))
+  }
+
+  tables
+}
+
 fn yarn_table(quote: Quote) -> Text {
   var rows: List<List<Text>> = [["Yarn", "meters", "cost"]]
   for each in quote.yarn.purchases {
@@ -52,13 +68,10 @@ fn yarn_table(quote: Quote) -> Text {
 
 fn work_table(quote: Quote) -> Text {
   labor = quote.labor
-  var rows: List<List<Text>> = [
-    ["Work", "hours", "wage"],
-    ["  warping", hours(labor.warping)],
-    ["  loom setup", hours(labor.setup)],
-    ["  plain weave", hours(labor.weaving)],
-  ]
-
+  var rows: List<List<Text>> = [["Work", "hours", "wage"], ["  warping", hours(labor.warping)]]
+  if labor.color_changes > 0 { rows.push(["  color changes", hours(labor.color_changes)]) }
+  rows.push(["  loom setup", hours(labor.setup)])
+  rows.push(["  plain weave", hours(labor.weaving)])
   for band in labor.patterns {
     rows.push(["  pattern: {shortened(band.pattern)}", hours(band.minutes)])
   }

@@ -1,6 +1,6 @@
 import ./collective { YarnPrice }
-import ./piece { Band, Piece, Stripe }
-import ./samples { plain_cloth, sample_collective, sample_weaver }
+import ./piece { Band, Layout, Piece, Stripe }
+import ./samples { group_of, plain_cloth, sample_collective, sample_weaver }
 import ./weaver { Weaver }
 
 fn report_for(piece: Piece, weaver: Weaver = sample_weaver()) -> Text {
@@ -71,6 +71,44 @@ test "panels of two widths each get a line, and the wider comes first" {
     """
 }
 
+test "a layout gets a table for each panel after the warp, and its color changes after warping" {
+  layout = Layout { groups: [group_of([("blue", 3), ("red", 38)])] }
+  piece = Piece { ..plain_cloth(), width_cm: 80.01, extra_warp_cm: 25, layout }
+  report = report_for(piece, Weaver { ..sample_weaver(), color_changes_per_hour: 7 })
+  expect report.split_text("\n\n").list()[1..6].join("\n\n") == """
+    Warp     threads
+      blue        60
+      red        760
+      white      781
+      total     1601
+
+    Panel 1: 40.01 x 150.00 cm  threads
+      blue                           60
+      red                           741
+      total                         801
+
+    Panel 2: 40.00 x 150.00 cm  threads
+      red                            19
+      white                         781
+      total                         800
+
+    Yarn     meters   cost
+      blue       90   3.00
+      red      1140  22.80
+      white    1652  16.52
+      total          42.32
+
+    Work             hours    wage
+      warping         2:01
+      color changes   0:18
+      loom setup      3:00
+      plain weave    12:00
+      joining         2:00
+      finishing       0:00
+      total          19:19  386.34
+    """
+}
+
 test "a sale shows who gets what" {
   expect describe_sale(Prices.new(40, 600, sample_collective()).sell_at(500)) == """
     Sale       price   yarn  collective  weaver
@@ -101,6 +139,16 @@ test "a name is only cut if it's over 100 bytes, and never inside a letter" {
   longest = "ñ".repeat(50)
   expect not report_with_names(longest, longest).contains("…")
   expect report_with_names("a{longest}", "a{longest}").count("a{"ñ".repeat(49)}…") == 3
+}
+
+test "a panel's table cuts a long name too" {
+  name = "x".repeat(20_000)
+  var collective = sample_collective()
+  collective.yarns[name] = YarnPrice { meters: 1000, price: 20 }
+  piece = Piece { ..plain_cloth(), ground_color: name, layout: Layout {} }
+  expect describe(Quote.new(piece, sample_weaver(), collective))
+    .lines()
+    .all(line => line.size < 200)
 }
 
 // The names are repeated because generated text is short.
