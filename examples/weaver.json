@@ -5,5 +5,6 @@
   "setup_minutes_per_panel": 120,
   "rows_per_hour": 110,
   "seam_cm_per_hour": 45,
-  "pattern_cm2_per_hour": { "birds": 30, "zigzag": 90 }
+  "pattern_cm2_per_hour": { "birds": 30, "zigzag": 90 },
+  "color_changes_per_hour": 40
 }

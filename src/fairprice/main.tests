@@ -2,6 +2,7 @@
 import server/scenarios { CommandResult, read_file, run_command, write_file }
 
 const huipil: [u8] = embed "../../examples/huipil.json"
+const laid_out_huipil: [u8] = embed "../../examples/huipil-layout.json"
 const her_speeds: [u8] = embed "../../examples/weaver.json"
 const its_terms: [u8] = embed "../../examples/collective.json"
 
@@ -189,5 +190,230 @@ test "a timed warp that isn't a length is refused by name" with scenarios {
     expect price_timed_on("-5") == refusal(2, "{field}: must be more than 0")
     expect price_timed_on("100.005")
       == refusal(2, "{field}: must have at most 2 digits after the point")
+  })
+}
+
+test "a piece without a layout has no plan and no color changes" with scenarios {
+  with_examples(() => {
+    expect price().stdout == """
+      Panels           count
+        30.00 cm wide      3
+
+      Warp     threads
+        red        432
+        añil       230
+        white     1498
+        total     2160
+
+      Yarn     meters   cost
+        red       844  10.55
+        añil      503  11.92
+        white    3558  32.78
+        gold      273   9.90
+        total          65.15
+
+      Work               hours     wage
+        warping           3:36
+        loom setup        6:00
+        plain weave      28:22
+        pattern: birds   43:12
+        pattern: zigzag  10:00
+        joining           5:47
+        finishing         2:30
+        total            99:27  1640.93
+
+      Prices         price   yarn  collective   weaver
+        lowest     1938.72  65.15      232.64  1640.93
+        wholesale  2229.53  65.15      267.54  1896.84
+        retail     3567.25  65.15      428.07  3074.03
+
+      Largest discount
+        wholesale       13.04%
+        retail          45.65%
+
+      """
+  })
+}
+
+// The rows of each table whose heading starts with this word, as in "red 22, white 8, total 30".
+fn tables(outcome: CommandResult, title: Str) -> List<Text> {
+  outcome.stdout.split_text("\n\n")
+    .filter(text => text.starts_with("{title} "))
+    .map(text => text.lines()[1..].map(line => line.words().list().join(" ")).join(", "))
+}
+
+fn lowest_price(outcome: CommandResult) -> Text { tables(outcome, "Prices")[0].words().list()[1] }
+
+test "a huipil with a layout gets a plan, and pays for its color changes" with scenarios {
+  with_examples(() => {
+    write_file("piece", laid_out_huipil)
+    quote = price()
+    expect tables(quote, "Warp") == ["white 1500, añil 228, red 432, total 2160"]
+
+    motif = "añil 19, white 24, red 72, white 24, añil 19"
+    panel = "white 101, {motif}, white 202, {motif}, white 101, total 720"
+    expect tables(quote, "Panel") == [panel, panel, panel]
+    for number in 1..=3 {
+      expect has_row(quote, "Panel {number}: 30.00 x 153.40 cm threads")
+    }
+
+    expect has_row(quote, "añil 499 11.82")
+    expect has_row(quote, "total 65.07")
+    expect has_row(quote, "color changes 0:54")
+    expect has_row(quote, "total 100:21 1655.78")
+    expect has_row(quote, "lowest 1955.51 65.07 234.66 1655.78")
+    expect has_row(quote, "wholesale 2248.84 65.07 269.86 1913.91")
+    expect has_row(quote, "retail 3598.15 65.07 431.77 3101.31")
+    expect price("--offer 1955.50")
+      == refusal(1, "that would cut into the weaver's wage: the lowest price is 1955.51")
+  })
+}
+
+test "a stripe that a seam cuts is wound in both panels" with scenarios {
+  with_examples(() => {
+    write_file("piece", laid_out_huipil)
+    quote = price_changed("weaver", "42", "25")
+    motif = "añil 19, white 24, red 72, white 24, añil 19"
+    first = "white 101, {motif}, white 202, añil 19, white 24, red 36, total 540"
+    second = "red 36, white 24, añil 19, white 202, {motif}, white 101, total 540"
+    expect tables(quote, "Panel") == [first, second, first, second]
+    expect has_row(quote, "color changes 0:54")
+    expect lowest_price(quote) == "2224.56"
+  })
+}
+
+fn price_cloth(width: Str, layout: Str) -> CommandResult {
+  write_file(
+    "piece",
+    """
+      \{
+        "width_cm": {width}, "length_cm": 100, "warp_threads_per_cm": 10, "weft_rows_per_cm": 5,
+        "warp_take_up_percent": 10, "ground_color": "white", "weft_color": "white", "layout": {layout}
+      }
+      """,
+  )
+  price()
+}
+
+const borders = """
+  \{ "mirrored": true, "groups": [
+    \{ "stripes": [\{ "color": "red", "width_cm": 2.25 }] },
+    \{ "repeat": 2, "stripes": [
+      \{ "color": "gold", "width_cm": 0.5 }, \{ "color": "añil", "width_cm": 1 }
+    ] }
+  ] }
+  """
+
+test "a border is on both edges only if it's mirrored" with scenarios {
+  with_examples(() => {
+    left = "red 22, gold 5, añil 10, gold 5, añil 10, white 199, total 251"
+    right = "white 198, añil 10, gold 5, añil 10, gold 5, red 22, total 250"
+    mirrored = price_cloth("50.1", borders)
+    expect has_row(mirrored, "Panel 1: 25.05 x 110.00 cm threads")
+    expect tables(mirrored, "Panel") == [left, right]
+    expect has_row(mirrored, "color changes 0:15")
+    expect lowest_price(mirrored) == "319.18"
+
+    one_sided = price_changed("piece", `"mirrored": true,`, "")
+    expect tables(one_sided, "Panel") == [left, "white 250, total 250"]
+    expect has_row(one_sided, "color changes 0:08")
+    expect lowest_price(one_sided) == "316.13"
+  })
+}
+
+test "a ground that gets no thread is listed, and takes no color change" with scenarios {
+  with_examples(() => {
+    quote = price_cloth(
+      "10",
+      """
+        \{ "mirrored": true, "groups": [\{ "stripes": [
+          \{ "color": "añil", "width_cm": 1 }, \{ "color": "red", "width_cm": 3.98 }
+        ] }] }
+        """,
+    )
+    expect tables(quote, "Warp") == ["añil 20, red 80, white 0, total 100"]
+    expect tables(quote, "Panel") == ["añil 10, red 80, añil 10, total 100"]
+    expect has_row(quote, "color changes 0:03")
+    expect lowest_price(quote) == "129.52"
+  })
+}
+
+test "she needs a speed for color changes only if the plan has some" with scenarios {
+  with_examples(() => {
+    write_file("weaver", her_speeds.replace(",\n  \"color_changes_per_hour\": 40", ""))
+    plain = price_cloth("100", `{ "groups": [] }`)
+    expect tables(plain, "Panel")
+      == ["white 333, total 333", "white 334, total 334", "white 333, total 333"]
+    for at, width in ["33.34", "33.33", "33.33"] {
+      expect has_row(plain, "Panel {at + 1}: {width} x 110.00 cm threads")
+    }
+
+    expect lowest_price(plain) == "501.55"
+    expect not plain.stdout.contains("color changes")
+    expect price_cloth("100", `{}`) == plain
+
+    halves =
+      price_cloth("60", `{ "groups": [{ "stripes": [{ "color": "red", "width_cm": 30 }] }] }`)
+    expect tables(halves, "Panel") == ["red 300, total 300", "white 300, total 300"]
+    expect lowest_price(halves) == "318.66"
+    expect not halves.stdout.contains("color changes")
+
+    write_file("piece", laid_out_huipil)
+    expect price()
+      == refusal(2, `the layout has color changes, and the weaver has no "color_changes_per_hour"`)
+  })
+}
+
+test "a layout may have 10,000 stripes in 100 panels, and no more of either" with scenarios {
+  with_examples(() => {
+    pinstripes = """
+      \{ "mirrored": true, "groups": [\{ "repeat": 2500, "stripes": [
+        \{ "color": "red", "width_cm": 0.1 }, \{ "color": "white", "width_cm": 0.1 }
+      ] }] }
+      """
+    expect price_cloth("1001", pinstripes.replace("2500", "2501"))
+      == refusal(2, "the layout has more than 10,000 stripes in all")
+
+    write_file("weaver", her_speeds.replace("42", "9.99"))
+    expect price_cloth("1000", pinstripes) == refusal(2, "the layout takes more than 100 panels")
+
+    largest = price_changed("weaver", "9.99", "10")
+    expect tables(largest, "Panel")
+      == List.filled(50, "{"red 1, white 1, ".repeat(50)}total 100")
+        + List.filled(50, "{"white 1, red 1, ".repeat(50)}total 100")
+    expect has_row(largest, "color changes 247:30")
+    expect lowest_price(largest) == "21557.78"
+  })
+}
+
+test "a layout that can't be priced says why" with scenarios {
+  with_examples(() => {
+    write_file("piece", laid_out_huipil)
+    stripes = json.parse(huipil).at("stripes").json()
+    expect price_changed("piece", `"bands"`, "\"stripes\": {stripes}, \"bands\"")
+      == refusal(2, "give a layout or stripes, and not both")
+    expect price_changed("piece", `"bands"`, `"stripes": [], "bands"`) == price()
+
+    expect price_cloth("10.49", borders)
+      == refusal(2, "the stripes add up to more than the piece's width")
+    expect tables(price_cloth("10.50", borders), "Warp") == ["red 44, gold 20, añil 41, total 105"]
+
+    expect price_cloth("50.1", borders).exit_code == 0
+    expect price_changed("piece", "0.5", "0.09")
+      == refusal(2, `a stripe of "gold" is narrower than one thread`)
+    expect price_changed("piece", "gold", "silver")
+      == refusal(2, `the collective has no price for the yarn "silver"`)
+    expect price_changed("piece", `"repeat": 2`, `"repeat": 0`)
+      == refusal(2, `piece: "layout.groups[1].repeat": must be at least 1`)
+    expect price_changed("piece", `"repeat": 2`, `"repeat": 1000000000000`)
+      == refusal(2, "the layout has more than 10,000 stripes in all")
+    expect price_changed("piece", "\n] }", `, { "stripes": [] }] }`)
+      == refusal(2, `piece: "layout.groups[2].stripes": needs at least one stripe`)
+    expect price_changed("piece", "2.25", `2.25, "count": 2`) == refusal(
+      2,
+      `piece: "layout.groups[0].stripes[0]": line 4: the name at column 53 isn't allowed here`,
+    )
+    expect price_changed("weaver", ": 40", ": 0")
+      == refusal(2, `weaver: "color_changes_per_hour": must be more than 0`)
   })
 }
