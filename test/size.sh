@@ -51,3 +51,19 @@ if [ -c /dev/full ]; then
   "$PROGRAM" piece --weaver weaver --collective collective > /dev/full 2> err || code=$?
   [ "$code" = 3 ]
 fi
+
+# The largest layout: 10,000 stripes, each of its own color, in 100 panels of 205 million threads.
+awk 'BEGIN {
+  printf "{\"width_cm\": 1000000000, \"length_cm\": 100, \"warp_threads_per_cm\": 20.5,"
+  printf "\"weft_rows_per_cm\": 6, \"warp_take_up_percent\": 10, \"weft_color\": \"c0\","
+  printf "\"ground_color\": \"c0\", \"layout\": {\"groups\": [{\"stripes\": ["
+  for (i = 0; i < 10000; i++) printf "%s{\"color\": \"c%d\", \"width_cm\": 99999.99}", i ? "," : "", i
+  print "]}]}}"
+}' > laid_out
+sed 's/: 0.1,/: 10000000, "color_changes_per_hour": 60,/' weaver > changing
+"$PROGRAM" laid_out --weaver changing --collective collective > out
+[ "$(grep -c '^Panel [0-9]' out)" = 100 ]
+[ "$(awk '/^Panel 1:/, /^Yarn/ { if (/^  c[0-9]/) sum += $2 } END { printf "%.0f", sum }' out)" = 20500000000 ]
+
+# Every seam cuts a stripe, so each of the stripes ends in a change, which takes her a minute.
+grep -Eq '^  color changes +166:40$' out
