@@ -11,12 +11,77 @@ pub type SharedColor = Frozen<Text>
 // One stripe, or the ground.
 pub data Section { color: SharedColor, width: Length }
 
+pub spec fn width_across(sections: [Section]) -> Int { sections.sum(each => each.width.units) }
+
+pub spec fn left_stripes(layout: Layout) -> [Section] {
+  layout.groups.flat_map(
+    group => group.stripes
+      .map(stripe => Section { color: Frozen.of(stripe.color), width: stripe.width_cm })
+      .repeat(group.repeat)
+  )
+}
+
+spec fn right_stripes(layout: Layout) -> [Section] {
+  if layout.mirrored { left_stripes(layout).reversed() } else { [] }
+}
+
+spec fn ground_width(layout: Layout, piece: Piece) -> Int {
+  piece.width_cm.units - width_across(left_stripes(layout)) - width_across(right_stripes(layout))
+}
+
+// All that the layout asks for, from left to right.
+pub spec fn sections_of(layout: Layout, piece: Piece) -> [Section] {
+  width = ground_width(layout, piece)
+  if width <= 0 { return left_stripes(layout) + right_stripes(layout) }
+
+  ground = Section { color: Frozen.of(piece.ground_color), width: Cm.units(width) }
+  left_stripes(layout) + [ground] + right_stripes(layout)
+}
+
+spec fn stripe_count(layout: Layout) -> Int {
+  layout.groups.sum(group => group.stripes.size * group.repeat)
+    * if layout.mirrored { 2 } else { 1 }
+}
+
+pub spec fn holds_a_thread(section: Section, piece: Piece) -> Bool {
+  section.width.units * piece.warp_threads_per_cm.units >= 10_000
+}
+
+pub spec fn layout_fits(layout: Layout, piece: Piece) -> Bool {
+  piece.stripes.size == 0
+    and stripe_count(layout) <= 10_000
+    and ground_width(layout, piece) >= 0
+    and every stripe in left_stripes(layout) { holds_a_thread(stripe, piece) }
+}
+
+// Whether the layout really has this problem.
+pub spec fn has_problem(layout: Layout, piece: Piece, problem: Problem) -> Bool {
+  match problem {
+    :layout_with_stripes => piece.stripes.size > 0
+    :too_many_stripes => stripe_count(layout) > 10_000
+    :stripes_too_wide => ground_width(layout, piece) < 0
+    :stripe_too_thin(color) => any stripe in left_stripes(layout) + right_stripes(layout) {
+      stripe.color.value == color and not holds_a_thread(stripe, piece)
+    }
+    else => false
+  }
+}
+
 pub fn spread(layout: Layout, piece: Piece) -> List<Section> {
+  claim if fails Problem(problem) { has_problem(layout, piece, problem) }
+  claim if succeeds {
+    layout_fits(layout, piece) and result == sections_of(layout, piece)
+  }
+
+  claim if succeeds { width_across(result) == piece.width_cm.units }
+
   if not piece.stripes.is_empty() { fail Problem.layout_with_stripes }
   if has_too_many_stripes(layout) { fail Problem.too_many_stripes }
 
   left = layout.groups.flat_map(group => group.stripes.map(section_for).repeat(group.repeat))
   right: List<Section> = if layout.mirrored { left.reversed() } else { [] }
+  prove left == left_stripes(layout)
+  prove right == right_stripes(layout)
   left + ground_beside(left + right, piece) + right
 }
 
@@ -25,6 +90,8 @@ fn section_for(stripe: LayoutStripe) -> Section {
 }
 
 fn has_too_many_stripes(layout: Layout) -> Bool {
+  claim result == (stripe_count(layout) > 10_000)
+
   var room = if layout.mirrored { max_layout_stripes / 2 } else { max_layout_stripes }
   for group in layout.groups {
     if i128(group.stripes.size) * group.repeat > room { return true }
@@ -37,7 +104,9 @@ fn has_too_many_stripes(layout: Layout) -> Bool {
 // Returns the one section that the stripes leave, or no sections if they cover the piece.
 fn ground_beside(stripes: [Section], piece: Piece) -> List<Section> {
   var room = piece.width_cm.units
-  for stripe in stripes {
+  for at, stripe in stripes {
+    invariant room >= 0 and room == piece.width_cm.units - width_across(stripes[..at])
+
     if is_narrower_than_a_thread(stripe.width, piece.warp_threads_per_cm) {
       fail Problem.stripe_too_thin(stripe.color.value)
     }
