@@ -4,6 +4,7 @@ import ./panels { Panels }
 import ./piece { Piece, count_across, max_layout_panels }
 import ./problem { Problem }
 import ./sections { Section, SharedColor }
+import ./spacing { Spacing }
 import ./threads { ColorCount, Threads }
 import ./units { Cm, Count, Length }
 
@@ -32,18 +33,6 @@ pub fn draw(sections: [Section], piece: Piece, panels: Panels) -> (Threads, Plan
 }
 
 pub fn Plan.color_changes(self) -> Int { @panels.sum(panel => max(panel.runs.size - 1, 0)) }
-
-// A piece's width, divided equally among its threads.
-data Spacing { width: Length, threads: Count }
-
-// How many threads have their centers left of an edge, which is in hundredths of a centimeter. A
-// center that's on the edge goes toward the piece's middle, and at the very middle it goes left.
-fn Spacing.threads_before(self, edge: Int) -> Int {
-  require 0 <= edge <= @width.units
-
-  rounding: Round = if edge < @width.units - edge { :half_down } else { :half_up }
-  @threads.mul_div(edge, @width.units, rounding) else never
-}
 
 // The runs of the whole piece, as if it had no seams.
 fn wind(sections: [Section], spacing: Spacing) -> List<Run> {
