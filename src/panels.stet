@@ -7,6 +7,11 @@ pub data PanelGroup { count: Count, width: Length }
 // Panels of the same width are grouped, widest first. There are one or two groups.
 pub data Panels { count: Count, groups: List<PanelGroup> }
 
+pub spec fn cover(panels: Panels, width: Length) -> Bool {
+  panels.groups.sum(group => group.count) == panels.count
+    and panels.groups.sum(group => group.count * group.width.units) == width.units
+}
+
 // Panels meet selvedge to selvedge, so a seam takes none of the width.
 pub fn divide(width: Length, limit: Length) -> Panels {
   claim every group in result.groups { group.width <= limit }
@@ -33,5 +38,11 @@ pub fn Panels.seams(self) -> Int { @count - 1 }
 
 // The width of each panel, from left to right.
 internal fn Panels.widths(self) -> List<Length> {
+  claim result.size == @groups.sum(group => group.count)
+  claim result.sum(width => width.units) == @groups.sum(group => group.count * group.width.units)
+  claim every width in result {
+    any group in @groups { group.width == width }
+  }
+
   @groups.flat_map(group => List.filled(group.count, group.width))
 }

@@ -1,10 +1,14 @@
 // Works out the runs of color that she winds for each panel of a piece with a layout.
 
-import ./panels { Panels }
-import ./piece { Piece, count_across, max_layout_panels }
+part plan_rules
+
+import ./panels { Panels, cover }
+import ./piece { Piece, count_across, length_of_a_thread, max_layout_panels }
 import ./problem { Problem }
-import ./sections { Section, SharedColor }
-import ./spacing { Spacing }
+import ./sections { Section, SharedColor, holds_a_thread, width_across }
+import ./spacing {
+  Spacing, a_stretch_gets_its_part, all_centers_are_inside, centers_before, is_within_a_thread,
+}
 import ./threads { ColorCount, Threads }
 import ./units { Cm, Count, Length }
 
@@ -19,25 +23,68 @@ pub data Plan { thread_length: Cm, panels: List<PanelPlan> } where panels.size <
 
 // Returns the warp twice: counted by color for buying its yarn, and as a plan for winding it.
 pub fn draw(sections: [Section], piece: Piece, panels: Panels) -> (Threads, Plan) {
+  proved require width_across(sections) == piece.width_cm.units
+  proved require cover(panels, piece.width_cm)
+
+  claim if fails Problem(problem) {
+    problem is :too_large or (problem is :too_many_panels and panels.count > 100)
+  }
+
+  claim if succeeds { is_drawn_from(result.1, result.0, sections, piece, panels) }
+
   if panels.count > max_layout_panels { fail Problem.too_many_panels }
 
   total = count_across(piece.width_cm, piece.warp_threads_per_cm)
   spacing = Spacing { width: piece.width_cm, threads: total }
   warp = wind(sections, spacing)
+  widths = panels.widths()
+  prove widths.size == panels.count
   plan = Plan {
     thread_length: Cm.units(piece.thread_length()),
-    panels: cut_at_seams(warp, panels.widths(), spacing),
+    panels: cut_at_seams(warp, widths, spacing),
   }
 
   (Threads { total, by_color: count_colors(warp, sections) }, plan)
 }
 
-pub fn Plan.color_changes(self) -> Int { @panels.sum(panel => max(panel.runs.size - 1, 0)) }
+// Each run after a panel's first is a change.
+pub spec fn changes_in(plan: Plan?) -> Int {
+  panels = plan?.panels else return 0
+  panels.sum(panel => if panel.runs.size == 0 { 0 } else { panel.runs[1..].size })
+}
+
+pub fn Plan.color_changes(self) -> Int {
+  claim result == changes_in(self)
+
+  @panels.sum(panel => max(panel.runs.size - 1, 0))
+}
 
 // The runs of the whole piece, as if it had no seams.
 fn wind(sections: [Section], spacing: Spacing) -> List<Run> {
+  proved require width_across(sections) == spacing.width.units
+
+  claim threads_in(result) == spacing.threads
+  claim follows_the_sections(colors_of(result), sections, spacing)
+  claim every run in result {
+    any section in sections { section.color == run.color }
+  }
+
+  proof all_centers_are_inside(spacing)
   var runs = List<Run>(), edge = 0
-  for section in sections {
+  for at, section in sections {
+    invariant edge == width_across(sections[..at])
+    invariant threads_in(runs) == centers_before(edge, spacing)
+    invariant every run in runs {
+      any each in sections { each.color == run.color }
+    }
+
+    invariant every done in 0..at {
+      every thread in start_of(done, sections, spacing)..start_of(done + 1, sections, spacing) {
+        0 <= thread < colors_of(runs).size and colors_of(runs)[thread] == sections[done].color
+      }
+    }
+
+    proof a_stretch_gets_its_part(edge, edge + section.width.units, spacing)
     from = spacing.threads_before(edge)
     edge += section.width.units
     add_threads(edit runs, section.color, spacing.threads_before(edge) - from)
@@ -47,8 +94,22 @@ fn wind(sections: [Section], spacing: Spacing) -> List<Run> {
 }
 
 fn cut_at_seams(warp: [Run], widths: [Length], spacing: Spacing) -> List<PanelPlan> {
+  proved require joined_width(widths) == spacing.width.units and threads_in(warp) == spacing.threads
+
+  claim colors_across(result) == colors_of(warp)
+  claim follows_the_seams(result, widths, spacing)
+
+  proof all_centers_are_inside(spacing)
   var panels = List<PanelPlan>(), seam = 0
-  for width in widths {
+  for at, width in widths {
+    invariant seam == joined_width(widths[..at]) and panels.size == at
+    invariant 0 <= centers_before(seam, spacing) <= spacing.threads
+    invariant colors_across(panels) == colors_of(warp)[..centers_before(seam, spacing)]
+    invariant every done, panel in panels {
+      panel.width == widths[done] and is_cut_from(joined_width(widths[..done]), panel, spacing)
+    }
+
+    proof a_stretch_gets_its_part(seam, seam + width.units, spacing)
     from = spacing.threads_before(seam)
     seam += width.units
     to = spacing.threads_before(seam)
@@ -60,8 +121,15 @@ fn cut_at_seams(warp: [Run], widths: [Length], spacing: Spacing) -> List<PanelPl
 
 // The runs of the threads from..to, counted from 0 at the left edge.
 fn runs_between(warp: [Run], from: Int, to: Int) -> List<Run> {
+  proved require 0 <= from <= to <= threads_in(warp) <= Int.max_value()
+
+  claim colors_of(result) == colors_of(warp)[from..to] and changes_color_each_time(result)
+
   var runs = List<Run>(), start = 0
-  for run in warp {
+  for at, run in warp {
+    invariant start == threads_in(warp[..at]) and changes_color_each_time(runs)
+    invariant colors_of(runs) == colors_of(warp[..at])[min(from, start)..min(to, start)]
+
     end = start + run.threads
     add_threads(edit runs, run.color, end.clamp(from, to) - start.clamp(from, to))
     start = end
@@ -71,6 +139,14 @@ fn runs_between(warp: [Run], from: Int, to: Int) -> List<Run> {
 }
 
 fn add_threads(edit runs: List<Run>, color: SharedColor, threads: Int) {
+  proved require 0 <= threads <= Int.max_value() - threads_in(runs)
+
+  claim colors_of(runs) == colors_of(old runs) + solid(color, threads)
+  claim if changes_color_each_time(old runs) { changes_color_each_time(runs) }
+  claim every run in runs {
+    run.color == color or any earlier in old runs { earlier.color == run.color }
+  }
+
   if threads == 0 { return }
 
   if edit runs.last() is some(last) and last.color == color {
@@ -81,10 +157,28 @@ fn add_threads(edit runs: List<Run>, color: SharedColor, threads: Int) {
 }
 
 fn count_colors(warp: [Run], sections: [Section]) -> List<ColorCount> {
+  proved require threads_in(warp) <= Int.max_value()
+  proved require every run in warp {
+    any section in sections { section.color == run.color }
+  }
+
+  claim lists_the_colors(result, sections)
+  claim every each in result { each.threads == threads_of(each.color, warp) }
+  claim result.sum(each => each.threads) == threads_in(warp)
+
   var counts = Map<Text, Int>()
 
   // A ground is listed even if it gets no thread.
   for section in sections { counts[section.color.value] = 0 }
-  for run in warp { counts.get_or_insert(run.color.value, 0) += run.threads }
-  counts.map((color, threads) => ColorCount { color, threads })
+  for at, run in warp {
+    invariant counts.values().sum() == threads_in(warp[..at])
+    invariant every color: Text { (counts.get(color) else 0) == threads_of(color, warp[..at]) }
+    invariant every color: Text {
+      counts.has(color) == any section in sections { section.color.value == color }
+    }
+
+    counts.get_or_insert(run.color.value, 0) += run.threads
+  }
+
+  counts.entry_list().map(entry => ColorCount { color: entry.key, threads: entry.value })
 }

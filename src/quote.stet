@@ -23,6 +23,29 @@ pub type Quote {
   pub readonly prices: Prices,
 }
 
+// Whether the piece has a layout, and that really has this problem.
+spec fn layout_has_problem(piece: Piece, weaver: Weaver, problem: Problem) -> Bool {
+  layout = piece.layout else return false
+  match problem {
+    :too_many_panels => piece.width_cm.units > 100 * weaver.max_panel_width_cm.units
+    :no_color_change_speed => weaver.color_changes_per_hour is none
+      and work_out_warp(piece, panels.divide(piece.width_cm, weaver.max_panel_width_cm)) returns (
+        _,
+        winding,
+      )
+      and plan.changes_in(winding) > 0
+    else => sections.has_problem(layout, piece, problem)
+  }
+}
+
+// Whether a piece with a layout has the plan that it asks for, and any other piece has none.
+spec fn is_planned(piece: Piece, division: Panels, warp: Threads, winding: Plan?) -> Bool {
+  layout = piece.layout else return winding is none
+  sections.layout_fits(layout, piece)
+    and winding is some(drawn)
+    and plan.is_drawn_from(drawn, warp, sections.sections_of(layout, piece), piece, division)
+}
+
 pub fn Quote.new(piece: Piece, weaver: Weaver, collective: Collective) -> Quote fails Problem {
   claim never panics
 
@@ -32,6 +55,7 @@ pub fn Quote.new(piece: Piece, weaver: Weaver, collective: Collective) -> Quote 
       or threads.has_problem(piece, problem)
       or yarn.has_problem(piece, collective, problem)
       or labor.has_problem(piece, weaver, problem)
+      or layout_has_problem(piece, weaver, problem)
   }
 
   claim if succeeds { threads.stripes_fit(piece) and bands_fit(piece) }
@@ -53,13 +77,17 @@ pub fn Quote.new(piece: Piece, weaver: Weaver, collective: Collective) -> Quote 
   }
 
   claim if succeeds {
+    is_planned(piece, result.panels, result.threads, result.plan)
+  }
+
+  claim if succeeds {
     labor.covers_the_work(
       result.labor,
       piece,
       weaver,
       result.panels.count,
       result.threads.total,
-      changes_in(result),
+      plan.changes_in(result.plan),
     ) and result.minutes == labor.minutes_in(result.labor)
   }
 
@@ -90,12 +118,12 @@ pub fn Quote.new(piece: Piece, weaver: Weaver, collective: Collective) -> Quote 
 }
 
 fn work_out_warp(piece: Piece, division: Panels) -> (Threads, Plan?) {
+  proved require panels.cover(division, piece.width_cm)
+
   layout = piece.layout else return (threads.count(piece), none)
   (warp, winding) = plan.draw(sections.spread(layout, piece), piece, division)
   (warp, winding)
 }
-
-spec fn changes_in(quote: Quote) -> Int { quote.plan?.color_changes() else 0 }
 
 // Whether she gets all that's left of the buyer's money, and that pays for her hours at the rate.
 spec fn pays_her_hours(sale: Sale, quote: Quote, collective: Collective) -> Bool {
@@ -163,6 +191,7 @@ pub proof fn a_timed_warp_only_adds_warping(piece: Piece, weaver: Weaver, collec
 
   if Quote.new(piece, weaver, collective) returns timed
       and Quote.new(piece, without, collective) returns untimed {
+    prove timed.plan == untimed.plan
     prove timed.panels.count == untimed.panels.count
     labor.only_warping_grows(
       timed.labor,
@@ -171,7 +200,7 @@ pub proof fn a_timed_warp_only_adds_warping(piece: Piece, weaver: Weaver, collec
       weaver,
       timed.panels.count,
       timed.threads.total,
-      changes_in(timed),
+      plan.changes_in(timed.plan),
     )
   }
 }
@@ -187,7 +216,13 @@ pub proof fn no_color_goes_unpaid(
   require color == piece.weft_color
     or has_a_stripe_of(color, piece)
     or has_a_band_of(color, piece)
-    or (color == piece.ground_color and threads.has_a_thread_of_ground(piece))
+    or if piece.layout is some(layout) {
+      any section in sections.sections_of(layout, piece) {
+        section.color.value == color and sections.holds_a_thread(section, piece)
+      }
+    } else {
+      color == piece.ground_color and threads.has_a_thread_of_ground(piece)
+    }
 
   claim if Quote.new(piece, weaver, collective) returns quote {
     collective.yarns.get(color) is some(listed) and any bought in quote.yarn.purchases {
@@ -201,6 +236,17 @@ pub proof fn no_color_goes_unpaid(
   threads.every_stripe_can_be_warped(piece, color)
   threads.the_ground_can_be_warped(piece)
   if Quote.new(piece, weaver, collective) returns quote {
+    if piece.layout is some(layout) and quote.plan is some(winding) {
+      plan.every_section_can_be_warped(
+        color,
+        winding,
+        quote.threads,
+        sections.sections_of(layout, piece),
+        piece,
+        quote.panels,
+      )
+    }
+
     yarn.every_use_takes_yarn(color, piece, quote.threads)
   }
 }

@@ -1,6 +1,6 @@
 // Spreads a layout across a piece, as its stripes and its ground from left to right.
 
-import ./piece { Layout, LayoutStripe, Piece, is_narrower_than_a_thread, max_layout_stripes }
+import ./piece { Layout, Piece, StripeGroup, is_narrower_than_a_thread, max_layout_stripes }
 import ./problem { Problem }
 import ./units { Cm, Length }
 
@@ -13,12 +13,14 @@ pub data Section { color: SharedColor, width: Length }
 
 pub spec fn width_across(sections: [Section]) -> Int { sections.sum(each => each.width.units) }
 
+spec fn stripes_in(group: StripeGroup) -> [Section] {
+  group.stripes
+    .map(stripe => Section { color: Frozen.of(stripe.color), width: stripe.width_cm })
+    .repeat(group.repeat)
+}
+
 pub spec fn left_stripes(layout: Layout) -> [Section] {
-  layout.groups.flat_map(
-    group => group.stripes
-      .map(stripe => Section { color: Frozen.of(stripe.color), width: stripe.width_cm })
-      .repeat(group.repeat)
-  )
+  layout.groups.flat_map(group => stripes_in(group))
 }
 
 spec fn right_stripes(layout: Layout) -> [Section] {
@@ -78,15 +80,26 @@ pub fn spread(layout: Layout, piece: Piece) -> List<Section> {
   if not piece.stripes.is_empty() { fail Problem.layout_with_stripes }
   if has_too_many_stripes(layout) { fail Problem.too_many_stripes }
 
-  left = layout.groups.flat_map(group => group.stripes.map(section_for).repeat(group.repeat))
+  left = layout.groups.flat_map(repeats_of)
   right: List<Section> = if layout.mirrored { left.reversed() } else { [] }
   prove left == left_stripes(layout)
   prove right == right_stripes(layout)
   left + ground_beside(left + right, piece) + right
 }
 
-fn section_for(stripe: LayoutStripe) -> Section {
-  Section { color: Frozen.of(stripe.color), width: stripe.width_cm }
+fn repeats_of(group: StripeGroup) -> List<Section> {
+  claim result == stripes_in(group)
+
+  once =
+    group.stripes.map(stripe => Section { color: Frozen.of(stripe.color), width: stripe.width_cm })
+  var stripes = List<Section>()
+  for done in 0..group.repeat {
+    invariant stripes == once.repeat(done)
+
+    stripes.extend(once)
+  }
+
+  stripes
 }
 
 fn has_too_many_stripes(layout: Layout) -> Bool {

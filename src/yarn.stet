@@ -4,6 +4,7 @@ import ./collective { Collective }
 import ./exact
 import ./piece { Band, Piece, count_across, has_a_band_of, length_of_a_thread }
 import ./problem { Problem }
+import ./sections { sections_of }
 import ./threads { ColorCount, Threads, width_of }
 import ./units { Amount, Length, Money, whole }
 
@@ -77,11 +78,16 @@ spec fn is_used(color: Str, piece: Piece, threads: Threads) -> Bool {
     or any each in threads.by_color { each.color == color }
 }
 
+spec fn is_in_the_warp(color: Str, piece: Piece) -> Bool {
+  layout = piece.layout else return width_of(color, piece) > 0
+  any section in sections_of(layout, piece) { section.color.value == color }
+}
+
 // Whether the piece's colors really have this problem.
 pub spec fn has_problem(piece: Piece, collective: Collective, problem: Problem) -> Bool {
   :unknown_color(color) = problem else return false
   is_in_the_cloth =
-    color == piece.weft_color or width_of(color, piece) > 0 or has_a_band_of(color, piece)
+    color == piece.weft_color or is_in_the_warp(color, piece) or has_a_band_of(color, piece)
   is_in_the_cloth and not collective.yarns.has(color)
 }
 

@@ -1,0 +1,165 @@
+// What it means for a plan to be right, and what follows from that. Only proofs use this.
+
+part of plan
+
+spec fn threads_in(runs: [Run]) -> Int { runs.sum(run => run.threads) }
+
+pub spec fn threads_of(color: Str, runs: [Run]) -> Int {
+  runs.sum(run => if run.color.value == color { run.threads } else { 0 })
+}
+
+// The color of each thread, from left to right.
+spec fn colors_of(runs: [Run]) -> [SharedColor] {
+  claim result.size == threads_in(runs)
+  claim every color: Text {
+    result.count(each => each.value == color) == threads_of(color, runs)
+  }
+
+  last = runs.last() else return []
+  colors_of(runs[..runs.size - 1]) + solid(last.color, last.threads)
+}
+
+spec fn solid(color: SharedColor, threads: Int) -> [SharedColor] {
+  claim result.size == max(threads, 0)
+  claim every i in 0..result.size { result[i] == color }
+  claim every other: Text {
+    result.count(each => each.value == other) == if color.value == other { result.size } else { 0 }
+  }
+
+  if threads <= 0 { [] } else { solid(color, threads - 1) + [color] }
+}
+
+// The color of each thread, from left to right, once the panels are joined.
+pub spec fn colors_across(panels: [PanelPlan]) -> [SharedColor] {
+  claim result.size == panels.sum(panel => threads_in(panel.runs))
+  claim every color: Text {
+    result.count(each => each.value == color) == panels.sum(panel => threads_of(color, panel.runs))
+  }
+
+  last = panels.last() else return []
+  colors_across(panels[..panels.size - 1]) + colors_of(last.runs)
+}
+
+// The number of a section's first thread, which is also where the one before it ends.
+pub spec fn start_of(at: Int, sections: [Section], spacing: Spacing) -> Int {
+  require 0 <= at <= sections.size
+
+  centers_before(width_across(sections[..at]), spacing)
+}
+
+// Whether each thread has the color of the section that holds its center.
+pub spec fn follows_the_sections(
+  colors: [SharedColor],
+  sections: [Section],
+  spacing: Spacing,
+) -> Bool {
+  every at, section in sections {
+    every thread in start_of(at, sections, spacing)..start_of(at + 1, sections, spacing) {
+      0 <= thread < colors.size and colors[thread] == section.color
+    }
+  }
+}
+
+spec fn changes_color_each_time(runs: [Run]) -> Bool {
+  every i in 1..runs.size { runs[i - 1].color != runs[i].color }
+}
+
+spec fn joined_width(widths: [Length]) -> Int { widths.sum(width => width.units) }
+
+// Whether each panel has its width, and runs for just as many threads as have their centers in it.
+pub spec fn follows_the_seams(panels: [PanelPlan], widths: [Length], spacing: Spacing) -> Bool {
+  panels.size == widths.size and every at, panel in panels {
+    panel.width == widths[at] and is_cut_from(joined_width(widths[..at]), panel, spacing)
+  }
+}
+
+spec fn is_cut_from(seam: Int, panel: PanelPlan, spacing: Spacing) -> Bool {
+  panel.threads == centers_before(seam + panel.width.units, spacing) - centers_before(seam, spacing)
+    and is_within_a_thread(panel.threads, panel.width.units, spacing)
+    and threads_in(panel.runs) == panel.threads
+    and changes_color_each_time(panel.runs)
+}
+
+// Whether the sections' colors, and no others, are listed once each.
+pub spec fn lists_the_colors(listed: [ColorCount], sections: [Section]) -> Bool {
+  (every section in sections {
+    any each in listed { each.color == section.color.value }
+  })
+    and (every each in listed {
+      any section in sections { each.color == section.color.value }
+    })
+    and every i, each in listed {
+      every j in 0..i { listed[j].color != each.color }
+    }
+}
+
+// Whether the plan winds just the threads that are counted.
+pub spec fn winds_the_threads(plan: Plan, threads: Threads) -> Bool {
+  colors_across(plan.panels).size == threads.total and every each in threads.by_color {
+    plan.panels.sum(panel => threads_of(each.color, panel.runs)) == each.threads
+  }
+}
+
+pub spec fn is_drawn_from(
+  plan: Plan,
+  threads: Threads,
+  sections: [Section],
+  piece: Piece,
+  panels: Panels,
+) -> Bool {
+  spacing = Spacing { width: piece.width_cm, threads: threads.total }
+  threads.total == (piece.width_cm.units * piece.warp_threads_per_cm.units).ceil_div(10_000)
+    and threads.by_color.sum(each => each.threads) == threads.total
+    and lists_the_colors(threads.by_color, sections)
+    and winds_the_threads(plan, threads)
+    and plan.thread_length.units == length_of_a_thread(piece)
+    and plan.panels.size == panels.count
+    and follows_the_sections(colors_across(plan.panels), sections, spacing)
+    and follows_the_seams(plan.panels, panels.widths(), spacing)
+}
+
+// A section gets its part of the threads, and at least one if it's as wide as one.
+pub proof fn a_section_gets_its_part(at: Int, sections: [Section], piece: Piece, total: Count) {
+  require 0 <= at < sections.size
+  require total == (piece.width_cm.units * piece.warp_threads_per_cm.units).ceil_div(10_000)
+
+  spec spacing = Spacing { width: piece.width_cm, threads: total }
+  spec threads = start_of(at + 1, sections, spacing) - start_of(at, sections, spacing)
+
+  claim is_within_a_thread(threads, sections[at].width.units, spacing)
+  claim threads >= if holds_a_thread(sections[at], piece) { 1 } else { 0 }
+
+  left = width_across(sections[..at])
+  width = sections[at].width.units
+  prove width_across(sections[..at + 1]) == left + width
+  a_stretch_gets_its_part(left, left + width, spacing)
+  if holds_a_thread(sections[at], piece) {
+    prove total * 10_000 >= piece.width_cm.units * piece.warp_threads_per_cm.units
+    prove width * total >= piece.width_cm.units
+  }
+}
+
+pub proof fn every_section_can_be_warped(
+  color: Str,
+  plan: Plan,
+  threads: Threads,
+  sections: [Section],
+  piece: Piece,
+  panels: Panels,
+) {
+  require is_drawn_from(plan, threads, sections, piece, panels)
+
+  claim if any section in sections {
+    section.color.value == color and holds_a_thread(section, piece)
+  } {
+    any each in threads.by_color { each.color == color and each.threads >= 1 }
+  }
+
+  if sections.find_where(section => section.color.value == color and holds_a_thread(section, piece))
+      is some(at) {
+    a_section_gets_its_part(at, sections, piece, threads.total)
+    first = start_of(at, sections, Spacing { width: piece.width_cm, threads: threads.total })
+    prove colors_across(plan.panels)[first].value == color
+    prove colors_across(plan.panels).count(each => each.value == color) >= 1
+  }
+}
