@@ -7,7 +7,8 @@ import ./piece { Piece, count_across, length_of_a_thread, max_layout_panels }
 import ./problem { Problem }
 import ./sections { Section, SharedColor, holds_a_thread, width_across }
 import ./spacing {
-  Spacing, a_stretch_gets_its_part, all_centers_are_inside, centers_before, is_within_a_thread,
+  Spacing, a_stretch_gets_its_part, all_centers_are_inside, centers_are_mirrored, centers_before,
+  is_within_a_thread,
 }
 import ./threads { ColorCount, Threads }
 import ./units { Cm, Count, Length }

@@ -2,14 +2,14 @@
 
 part of plan
 
-spec fn threads_in(runs: [Run]) -> Int { runs.sum(run => run.threads) }
+pub spec fn threads_in(runs: [Run]) -> Int { runs.sum(run => run.threads) }
 
 pub spec fn threads_of(color: Str, runs: [Run]) -> Int {
   runs.sum(run => if run.color.value == color { run.threads } else { 0 })
 }
 
 // The color of each thread, from left to right.
-spec fn colors_of(runs: [Run]) -> [SharedColor] {
+pub spec fn colors_of(runs: [Run]) -> [SharedColor] {
   claim result.size == threads_in(runs)
   claim every color: Text {
     result.count(each => each.value == color) == threads_of(color, runs)
@@ -113,7 +113,9 @@ pub spec fn is_drawn_from(
     and lists_the_colors(threads.by_color, sections)
     and winds_the_threads(plan, threads)
     and plan.thread_length.units == length_of_a_thread(piece)
+    and width_across(sections) == piece.width_cm.units
     and plan.panels.size == panels.count
+    and panels.count <= 100
     and follows_the_sections(colors_across(plan.panels), sections, spacing)
     and follows_the_seams(plan.panels, panels.widths(), spacing)
 }
@@ -161,5 +163,117 @@ pub proof fn every_section_can_be_warped(
     first = start_of(at, sections, Spacing { width: piece.width_cm, threads: threads.total })
     prove colors_across(plan.panels)[first].value == color
     prove colors_across(plan.panels).count(each => each.value == color) >= 1
+  }
+}
+
+// Which section holds a thread's center.
+spec fn holder_of(thread: Int, count: Int, sections: [Section], spacing: Spacing) -> Int {
+  require 0 <= count <= sections.size
+  require start_of(0, sections, spacing) <= thread < start_of(count, sections, spacing)
+
+  claim 0 <= result < count
+    and start_of(result, sections, spacing) <= thread < start_of(result + 1, sections, spacing)
+
+  if start_of(count - 1, sections, spacing) <= thread { return count - 1 }
+  holder_of(thread, count - 1, sections, spacing)
+}
+
+pub proof fn every_color_is_counted(
+  color: Str,
+  plan: Plan,
+  threads: Threads,
+  sections: [Section],
+  piece: Piece,
+  panels: Panels,
+) {
+  require is_drawn_from(plan, threads, sections, piece, panels)
+
+  claim plan.panels.sum(panel => threads_of(color, panel.runs))
+    == threads.by_color.sum(each => if each.color == color { each.threads } else { 0 })
+
+  if threads.by_color.find_where(each => each.color == color) is some(at) {
+    sum_without(threads.by_color, at, each => if each.color == color { each.threads } else { 0 })
+    prove every each in threads.by_color.without(at) { each.color != color }
+  } else {
+    colors = colors_across(plan.panels)
+    spacing = Spacing { width: piece.width_cm, threads: threads.total }
+    all_centers_are_inside(spacing)
+    prove every thread in 0..colors.size { colors[thread].value != color } by {
+      prove colors[thread] == sections[holder_of(thread, sections.size, sections, spacing)].color
+    }
+
+    prove colors.count(each => each.value == color) == 0
+  }
+}
+
+proof fn edges_are_mirrored(at: Int, sections: [Section]) {
+  require 0 <= at <= sections.size, sections == sections.reversed()
+
+  claim width_across(sections[..at]) + width_across(sections[..sections.size - at])
+    == width_across(sections)
+
+  if at > 0 {
+    edges_are_mirrored(at - 1, sections)
+    prove sections[at - 1] == sections[sections.size - at]
+  }
+}
+
+pub proof fn threads_are_mirrored(
+  thread: Int,
+  colors: [SharedColor],
+  sections: [Section],
+  spacing: Spacing,
+) {
+  require sections == sections.reversed(), width_across(sections) == spacing.width.units
+  require follows_the_sections(colors, sections, spacing), colors.size == spacing.threads
+  require 0 <= thread < colors.size
+
+  claim colors[thread] == colors[colors.size - 1 - thread]
+
+  if 2 * thread + 1 != colors.size {
+    all_centers_are_inside(spacing)
+    at = holder_of(thread, sections.size, sections, spacing)
+    edges_are_mirrored(at, sections)
+    edges_are_mirrored(at + 1, sections)
+    centers_are_mirrored(thread, width_across(sections[..at]), spacing)
+    centers_are_mirrored(thread, width_across(sections[..at + 1]), spacing)
+
+    opposite = sections.size - 1 - at
+    prove start_of(opposite, sections, spacing)
+      <= colors.size - 1 - thread
+      < start_of(opposite + 1, sections, spacing)
+    prove sections[at] == sections[opposite]
+  }
+}
+
+// How many threads differ in color from the one before.
+pub spec fn changes_along(colors: [SharedColor]) -> Int {
+  if colors.size <= 1 { return 0 }
+
+  last = colors.size - 1
+  changes_along(colors[..last]) + if colors[last] == colors[last - 1] { 0 } else { 1 }
+}
+
+proof fn a_run_adds_one_change(colors: [SharedColor], color: SharedColor, threads: Int) {
+  require threads >= 1
+
+  claim changes_along(colors + solid(color, threads))
+    == changes_along(colors) + if colors.last() is some(last) and last != color { 1 } else { 0 }
+
+  if threads > 1 { a_run_adds_one_change(colors, color, threads - 1) }
+  prove (colors + solid(color, threads))[..colors.size + threads - 1]
+    == colors + solid(color, threads - 1)
+}
+
+pub proof fn each_later_run_is_a_change(runs: [Run]) {
+  require changes_color_each_time(runs)
+
+  claim changes_along(colors_of(runs)) == max(runs.size - 1, 0)
+
+  if runs.last() is some(last) {
+    earlier = runs[..runs.size - 1]
+    each_later_run_is_a_change(earlier)
+    a_run_adds_one_change(colors_of(earlier), last.color, last.threads)
+    prove colors_of(earlier).last() == earlier.last()?.color
   }
 }

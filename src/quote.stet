@@ -1,13 +1,16 @@
 // Puts the parts together. `Quote.new` prices a piece, and the quote's `prices` split each sale.
 
+part layout_promises
+
 import ./collective { Collective }
 import ./labor { Labor }
 import ./panels { Panels }
-import ./piece { Piece, bands_fit, has_a_band_of, has_a_stripe_of }
+import ./piece { Layout, Piece, bands_fit, has_a_band_of, has_a_stripe_of }
 import ./plan { Plan }
 import ./prices { Channel, Prices, Sale }
 import ./problem { Problem }
 import ./sections
+import ./spacing { Spacing, is_within_a_thread }
 import ./threads { Threads }
 import ./units { Amount, Discount, Minutes }
 import ./weaver { Weaver }

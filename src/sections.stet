@@ -23,7 +23,7 @@ pub spec fn left_stripes(layout: Layout) -> [Section] {
   layout.groups.flat_map(group => stripes_in(group))
 }
 
-spec fn right_stripes(layout: Layout) -> [Section] {
+pub spec fn right_stripes(layout: Layout) -> [Section] {
   if layout.mirrored { left_stripes(layout).reversed() } else { [] }
 }
 
@@ -130,4 +130,10 @@ fn ground_beside(stripes: [Section], piece: Piece) -> List<Section> {
 
   if room == 0 { return [] }
   [Section { color: Frozen.of(piece.ground_color), width: Cm.units(room) }]
+}
+
+pub proof fn mirrored_sections_read_the_same(layout: Layout, piece: Piece) {
+  require layout.mirrored
+
+  claim sections_of(layout, piece) == sections_of(layout, piece).reversed()
 }
