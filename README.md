@@ -28,7 +28,8 @@ To see who gets what in one sale, add `--discount 20` (off retail), `--discount 
 `--offer 2500`. It exits with 1 if that sale would underpay her, with 2 for a mistake in the input,
 and with 3 if the quote couldn't be written.
 
-Copy the three files in examples/ and put in your own figures, since theirs are made up.
+Copy a piece, the weaver and the collective from examples/, and put in your own figures, since theirs
+are made up.
 
 | File | Field | Meaning |
 |-|-|-|
@@ -37,11 +38,13 @@ Copy the three files in examples/ and put in your own figures, since theirs are 
 | | `warp_take_up_percent` | How much longer a warp thread is than the cloth |
 | | `ground_color`, `weft_color` | The warp where there's no stripe, and the plain weft |
 | | `stripes` (optional) | Each has a `color`, a `width_cm` and a `count` (1) |
+| | `layout` (optional) | In place of `stripes`, to get a [warping plan](#a-warping-plan). It has `mirrored` (false) and `groups`. A group has a `repeat` (1) and `stripes`, each with a `color` and a `width_cm` |
 | | `bands` (optional) | Each crosses the whole width, and has a `pattern`, `colors` that share its yarn equally, a `length_cm`, a `count` (1), `strands` in each row (1) and a `coverage_percent` (100) |
 | | `extra_warp_cm` (0), `finishing_minutes` (0) | Fringe on each thread, and time for washing, knotting or a neckline |
 | Weaver | `max_panel_width_cm` | The widest finished panel that she weaves |
 | | `warp_threads_per_hour`, `setup_minutes_per_panel`, `rows_per_hour`, `seam_cm_per_hour` | Her pace at warping, setting up the loom, plain weave and joining |
 | | `timed_warp_cm` (optional) | The length of one thread of the warp on which she measured `warp_threads_per_hour`. If a piece's threads are longer, with their take-up and extra warp, warping takes longer in proportion. If they aren't, or this is left out, it's timed by the thread alone |
+| | `color_changes_per_hour` (optional) | Her pace at cutting and tying as she winds. It's needed if a layout's plan has a color change, and `timed_warp_cm` doesn't affect it |
 | | `pattern_cm2_per_hour` (optional) | By pattern, the area that she fills in an hour. This time is added to the plain weave's |
 | Collective | `hourly_rate`, `share_percent` | Her rate, and its share of what the buyer pays |
 | | `wholesale_markup_percent`, `retail_markup_percent` | On the lowest price, and on the wholesale price |
@@ -55,6 +58,56 @@ As you fill them in:
 - The names of colors and patterns are matched exactly. If a name is refused though it looks right,
   copy it from one file to the other, since a letter such as ñ can be stored in two ways.
 
+## A warping plan
+A piece that gives a `layout` in place of `stripes` gets a plan for winding each panel.
+[examples/huipil-layout.json](examples/huipil-layout.json) is the same huipil, with:
+
+    "layout": { "groups": [
+      { "repeat": 6, "stripes": [
+        { "color": "white", "width_cm": 4.2 },
+        { "color": "añil", "width_cm": 0.8 },
+        { "color": "white", "width_cm": 1 },
+        { "color": "red", "width_cm": 3 },
+        { "color": "white", "width_cm": 1 },
+        { "color": "añil", "width_cm": 0.8 },
+        { "color": "white", "width_cm": 4.2 }
+      ] }
+    ] }
+
+The groups run from the left edge, and ground fills what's left on the right. With
+`"mirrored": true`, the same stripes also run inward from the right edge, and ground fills the middle.
+A layout may have 10,000 stripes once repeated and mirrored, in up to 100 panels.
+
+    tmp/fairprice examples/huipil-layout.json --weaver examples/weaver.json --collective examples/collective.json
+
+After Warp, that prints a table for each of the three panels, from left to right. It's headed with the
+panel's width and its threads' length, and lists the runs of color from left to right:
+
+    Panel 1: 30.00 x 153.40 cm  threads
+      white                         101
+      añil                           19
+      white                          24
+      red                            72
+      white                          24
+      añil                           19
+      white                         202
+      añil                           19
+      white                          24
+      red                            72
+      white                          24
+      añil                           19
+      white                         101
+      total                         720
+
+Each run after a panel's first is a color change, and she's paid for it. These 36 take 0:54, and the
+lowest price is 1955.51. A piece with `stripes` has no plan, so it pays for no color changes.
+
+Each thread goes to the stripe and the panel that hold its center. So each stripe and each panel is
+one thread at most from its part by width, but a color with many stripes can be further off: here
+añil has 228 threads, where its part is 230.4. **Equal stripes may differ by a thread.** To avoid
+that, make the piece and every stripe a whole number of threads wide, so that each width times
+`warp_threads_per_cm` is a whole number. At 24 threads to the cm, use multiples of 0.25 cm.
+
 ## The library
 In your own project, run `stet add DIR weavers/fairprice`, where DIR is this folder. Then start from
 [examples/runner.stet](examples/runner.stet), which is a whole program, and change its import to
@@ -62,6 +115,9 @@ In your own project, run `stet add DIR weavers/fairprice`, where DIR is this fol
 
 - `Quote.new(piece, weaver, collective)` gives the `panels`, `threads`, `yarn`,
   `labor` and `prices`, or fails with a `Problem`.
+- If the piece has a `Layout`, the quote's `plan` has a `thread_length`, `color_changes()` and
+  `panels`, each with its `width`, `threads` and `runs`. A run has `threads` and a `color`, whose text
+  is `color.value`.
 - The prices have `wage`, `lowest`, `wholesale`, `retail` and
   `largest_discount(:retail)`.
 - Their `sell(:retail, 30)` and `sell_at(2500)` split a sale, or fail with `Unaffordable`.
@@ -71,16 +127,23 @@ In your own project, run `stet add DIR weavers/fairprice`, where DIR is this fol
 Proved, for every piece, weaver and collective that `Quote.new` is given:
 - **Her pay.** No discount or agreed price leaves the weaver less than her hours at the collective's
   rate. The yarn, the collective's share and her pay add up to exactly what the buyer pays.
-- **Her hours.** Warping, setting up, weaving, each band, joining and finishing each get the time
-  that they take at her stated speeds, rounded up to a whole minute, and no more.
+- **Her hours.** Warping, color changes, setting up, weaving, each band, joining and finishing each
+  get the time that they take at her stated speeds, rounded up to a whole minute, and no more.
 - **A long warp.** If she gives `timed_warp_cm`, her warping time is enough to wind the whole length
   of every thread at the pace that she measured. Of two quotes that differ only in whether she gives
   it, the one with it never has fewer hours or a lower wage, and every task but warping takes the
   same time in both.
 - **Panels.** None is wider than her limit, they add up to the piece's width, and fewer wouldn't do.
 - **Threads.** The counts are whole numbers, and those by color add up to the total. Each color of
-  the warp is listed once, and is less than one thread from its exact part by width. It has at least
-  one thread for each of its stripes.
+  the warp is listed once. Without a layout, it's less than one thread from its exact part by width,
+  and has at least one thread for each of its stripes.
+- **The plan** is the warp that's priced: its runs add up to the total, and each color's to the count
+  that its yarn is bought for. Its panels fit her loom and add up to the piece's width. No run is
+  empty, or has the color of the one before it in its panel.
+- **A layout.** Each thread is in the stripe or ground, and the panel, that holds its center, and each
+  of those is one thread at most from its part by width. Every stripe gets a thread, in her order,
+  and a mirrored warp's colors read the same from either edge. Wherever two neighboring threads of a
+  panel differ in color, she's paid for a change.
 - **Yarn.** Each color is bought once. Its meters are what the warp, the weft and the bands take of
   it, with the waste, and its cost is at the collective's price, to the centavo. At least a meter is
   paid for of every color in the weft, a stripe or a band, and of the ground if the stripes leave
@@ -89,9 +152,10 @@ Proved, for every piece, weaver and collective that `Quote.new` is given:
   underpay her. Every discount up to the largest is given, and a larger one would go below the
   lowest price before rounding. A refusal names that lowest price, or that largest discount.
 - **Refusals.** A piece is refused if its stripes or bands don't fit, a stripe is narrower than a
-  thread, or a pattern or a yarn that it uses has no speed or price. A refusal that gives one of
-  those reasons is true: a color that it calls unpriced, say, is in the cloth and has no price. So
-  a ground which the stripes cover needs no price.
+  thread, or a pattern or a yarn that it uses has no speed or price. So is a layout that comes with
+  `stripes`, has too many stripes or panels, or has color changes that she has no speed for. A
+  refusal that gives one of those reasons is true: a color that it calls unpriced, say, is in the
+  cloth and has no price. So a ground which the stripes cover needs no price.
 - **No crashes.** The arithmetic never overflows. Making a quote, splitting a sale and laying
   either out as text can't panic.
 
@@ -103,11 +167,14 @@ Only tested, which is where those proofs stop:
   with extreme speeds, prices and markups all at once.
 - Which colors get the threads that are left over in rounding, and the order in which colors are
   listed. Generated warps are compared with a model that deals the threads out one at a time.
+- That a plan's wider panels are on the left, and the order in which a layout's colors are listed.
+  Generated layouts are compared with a model that places one thread at a time.
 - That the command reads the files and its options as they're written, passes on the library's
   answer and exits with the right code.
 - That the report and examples/runner.stet print the right figures.
 
-Checked at run time: the range of each number, as it's read from a file or as a caller passes it.
+Checked at run time: the range of each number, and that a group has a stripe, as they're read from a
+file or as a caller passes them.
 
 Nothing here can check that the speeds and prices which were entered are true, or that the formulas
 for yarn and time match a real loom.

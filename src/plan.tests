@@ -59,6 +59,17 @@ test "the most threads that can be counted are planned exactly" {
     == ["red 1, white {Int.max_value() - 2}, red 1"]
 }
 
+// README.md gives this advice.
+test "equal stripes may differ by a thread, unless every width is a whole number of threads" {
+  uneven = Layout { groups: [group_of([("red", 0.8), ("blue", 0.5)], repeat: 3)] }
+  expect drawn(uneven, width: 5, limit: 5, density: 24).1.in_words()
+    == ["red 19, blue 12, red 19, blue 12, red 20, blue 12, white 26"]
+
+  even = Layout { groups: [group_of([("red", 0.75), ("blue", 0.5)], repeat: 3)] }
+  expect drawn(even, width: 5, limit: 5, density: 24).1.in_words()
+    == ["red 18, blue 12, red 18, blue 12, red 18, blue 12, white 30"]
+}
+
 // The rest compares the plan with a model that places one thread at a time. Its widths are in
 // hundredths of a centimeter, and are small so that a center often lands on an edge or a seam.
 
