@@ -92,6 +92,7 @@ pub proof fn a_mirrored_warp_reads_the_same(piece: Piece, weaver: Weaver, collec
       and layout.mirrored
       and Quote.new(piece, weaver, collective) returns quote
       and quote.plan is some(winding) {
+    // The sections are symmetric, and so are the threads' centers.
     sections.mirrored_sections_read_the_same(layout, piece)
     colors = plan.colors_across(winding.panels)
     spacing = Spacing { width: piece.width_cm, threads: quote.threads.total }

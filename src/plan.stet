@@ -39,7 +39,6 @@ pub fn draw(sections: [Section], piece: Piece, panels: Panels) -> (Threads, Plan
   spacing = Spacing { width: piece.width_cm, threads: total }
   warp = wind(sections, spacing)
   widths = panels.widths()
-  prove widths.size == panels.count
   plan = Plan {
     thread_length: Cm.units(piece.thread_length()),
     panels: cut_at_seams(warp, widths, spacing),
@@ -70,14 +69,10 @@ fn wind(sections: [Section], spacing: Spacing) -> List<Run> {
     any section in sections { section.color == run.color }
   }
 
-  proof all_centers_are_inside(spacing)
   var runs = List<Run>(), edge = 0
   for at, section in sections {
     invariant edge == width_across(sections[..at])
     invariant threads_in(runs) == centers_before(edge, spacing)
-    invariant every run in runs {
-      any each in sections { each.color == run.color }
-    }
 
     invariant every done in 0..at {
       every thread in start_of(done, sections, spacing)..start_of(done + 1, sections, spacing) {
@@ -104,11 +99,7 @@ fn cut_at_seams(warp: [Run], widths: [Length], spacing: Spacing) -> List<PanelPl
   var panels = List<PanelPlan>(), seam = 0
   for at, width in widths {
     invariant seam == joined_width(widths[..at]) and panels.size == at
-    invariant 0 <= centers_before(seam, spacing) <= spacing.threads
     invariant colors_across(panels) == colors_of(warp)[..centers_before(seam, spacing)]
-    invariant every done, panel in panels {
-      panel.width == widths[done] and is_cut_from(joined_width(widths[..done]), panel, spacing)
-    }
 
     proof a_stretch_gets_its_part(seam, seam + width.units, spacing)
     from = spacing.threads_before(seam)

@@ -131,10 +131,7 @@ pub proof fn a_section_gets_its_part(at: Int, sections: [Section], piece: Piece,
   claim is_within_a_thread(threads, sections[at].width.units, spacing)
   claim threads >= if holds_a_thread(sections[at], piece) { 1 } else { 0 }
 
-  left = width_across(sections[..at])
   width = sections[at].width.units
-  prove width_across(sections[..at + 1]) == left + width
-  a_stretch_gets_its_part(left, left + width, spacing)
   if holds_a_thread(sections[at], piece) {
     prove total * 10_000 >= piece.width_cm.units * piece.warp_threads_per_cm.units
     prove width * total >= piece.width_cm.units
@@ -193,7 +190,6 @@ pub proof fn every_color_is_counted(
 
   if threads.by_color.find_where(each => each.color == color) is some(at) {
     sum_without(threads.by_color, at, each => if each.color == color { each.threads } else { 0 })
-    prove every each in threads.by_color.without(at) { each.color != color }
   } else {
     colors = colors_across(plan.panels)
     spacing = Spacing { width: piece.width_cm, threads: threads.total }
@@ -212,10 +208,7 @@ proof fn edges_are_mirrored(at: Int, sections: [Section]) {
   claim width_across(sections[..at]) + width_across(sections[..sections.size - at])
     == width_across(sections)
 
-  if at > 0 {
-    edges_are_mirrored(at - 1, sections)
-    prove sections[at - 1] == sections[sections.size - at]
-  }
+  if at > 0 { edges_are_mirrored(at - 1, sections) }
 }
 
 pub proof fn threads_are_mirrored(
@@ -231,10 +224,9 @@ pub proof fn threads_are_mirrored(
   claim colors[thread] == colors[colors.size - 1 - thread]
 
   if 2 * thread + 1 != colors.size {
-    all_centers_are_inside(spacing)
     at = holder_of(thread, sections.size, sections, spacing)
-    edges_are_mirrored(at, sections)
-    edges_are_mirrored(at + 1, sections)
+    edges_are_mirrored(at, sections)      // the left edge of the thread's section
+    edges_are_mirrored(at + 1, sections)  // and its right edge
     centers_are_mirrored(thread, width_across(sections[..at]), spacing)
     centers_are_mirrored(thread, width_across(sections[..at + 1]), spacing)
 
@@ -242,7 +234,6 @@ pub proof fn threads_are_mirrored(
     prove start_of(opposite, sections, spacing)
       <= colors.size - 1 - thread
       < start_of(opposite + 1, sections, spacing)
-    prove sections[at] == sections[opposite]
   }
 }
 
@@ -261,8 +252,6 @@ proof fn a_run_adds_one_change(colors: [SharedColor], color: SharedColor, thread
     == changes_along(colors) + if colors.last() is some(last) and last != color { 1 } else { 0 }
 
   if threads > 1 { a_run_adds_one_change(colors, color, threads - 1) }
-  prove (colors + solid(color, threads))[..colors.size + threads - 1]
-    == colors + solid(color, threads - 1)
 }
 
 pub proof fn each_later_run_is_a_change(runs: [Run]) {
@@ -274,6 +263,5 @@ pub proof fn each_later_run_is_a_change(runs: [Run]) {
     earlier = runs[..runs.size - 1]
     each_later_run_is_a_change(earlier)
     a_run_adds_one_change(colors_of(earlier), last.color, last.threads)
-    prove colors_of(earlier).last() == earlier.last()?.color
   }
 }

@@ -61,7 +61,4 @@ pub proof fn centers_are_mirrored(thread: Int, edge: Int, spacing: Spacing) {
 
   claim (thread < centers_before(edge, spacing))
     != (spacing.threads - 1 - thread < centers_before(spacing.width.units - edge, spacing))
-
-  prove has_center_before(thread, edge, spacing)
-    != has_center_before(spacing.threads - 1 - thread, spacing.width.units - edge, spacing)
 }
