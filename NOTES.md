@@ -1,10 +1,10 @@
 # Notes
 
 ## Open questions
-- Should a layout be refused if one of its panels gets no thread? That takes a panel narrower than a
-  thread. The ticket doesn't list it, so it's priced, and that panel has no runs and no color changes.
-- Should a layout's stripe take a `count`, as one in `stripes` does? The ticket shows none, and six
-  red stripes side by side would be one wide one, so it's refused as an unknown field.
+- What should `whole_stripes` do if moving a seam would make a panel wider than her limit? The ticket
+  doesn't say, and rule 3 outranks it. So a seam takes its stripe's other edge if that lets the panels
+  fit, and if no choice of edges does, the piece is refused. Adding a panel, or moving a seam that cuts
+  no stripe, would save some of those pieces, but the ticket asks for neither.
 
 ## Rules that must always hold
 1. No discount reduces the weaver's pay below her hours at the collective's chosen rate.
@@ -25,6 +25,10 @@
 11. Every stripe of a layout gets a thread, in the order that she gave, and a mirrored warp's colors
     read the same from either edge.
 12. She's paid for every color change in the plan.
+13. In a quote with `whole_stripes`, no seam cuts a stripe.
+14. Moving seams never changes the cloth: the warp has the same colors in the same order, and takes
+    the same yarn.
+15. The Panels table and the plan show the same panels.
 
 ## Other rules
 - The collective's share is a percentage of what the buyer really pays. So the markups raise her pay
@@ -32,8 +36,8 @@
 - The retail split is for the collective's own sales. If a shop buys the piece, the wholesale split
   applies, whatever the shop then charges.
 - Her panel limit is a finished width, and not a width on the loom.
-- A piece gets the fewest panels that fit, as even as they can be to 0.01 cm. They meet selvedge to
-  selvedge, so a seam takes no width, and each seam is as long as the piece.
+- A piece gets the fewest panels that fit. They meet selvedge to selvedge, so a seam takes no width,
+  and each seam is as long as the piece.
 - Threads, rows, each task's minutes, each color's meters and its cost, the wage and the markups are
   rounded up. The collective's share and the amount of a discount are rounded down.
 - Thread counts are for the whole piece, so two equal panels can share 1,701 threads.
@@ -42,7 +46,16 @@
 - With a layout, the piece's width is divided equally among its threads, and each belongs to the
   stripe or ground, and to the panel, that holds its center. A center that's exactly on an edge or a
   seam goes toward the piece's middle, and at the very middle it goes left.
-- The wider panels are on the left, and a seam may cut a stripe.
+- Without `whole_stripes`, the panels are as even as they can be to 0.01 cm, the wider ones are on the
+  left, and a seam may cut a stripe.
+- With it, each of those seams that's inside a stripe moves to an edge of that stripe. It prefers the
+  nearer edge, then the one nearer the piece's middle, and then the left one. Neighboring stripes of
+  one color count as one, and a stripe of the ground's color counts as ground. Any ground parts two
+  stripes, even if it gets no thread.
+- If her limit doesn't let every seam have the edge that it prefers, the seams choose from left to
+  right. Each gets its preferred edge if the seams after it can still make every panel fit.
+- A panel that gets no thread is still priced, and has no runs and no color changes.
+- A layout's stripe takes no `count`.
 - A run is all the neighboring threads of one color in a panel, and is never empty. Each run after a
   panel's first is a color change. They're timed together, and rounded up to a minute once.
 - A layout is refused if the piece also has a stripe in `stripes` (an empty list is fine), if a group
