@@ -4,7 +4,7 @@ import ./units { Cm, Count, Length }
 
 pub data PanelGroup { count: Count, width: Length }
 
-// Panels of the same width are grouped, widest first. There are one or two groups.
+// Panels of the same width are grouped, widest first.
 pub data Panels { count: Count, groups: List<PanelGroup> }
 
 pub spec fn cover(panels: Panels, width: Length) -> Bool {
@@ -32,6 +32,24 @@ pub fn divide(width: Length, limit: Length) -> Panels {
 
   wide_group = PanelGroup { count: wide_count, width: Cm.units(narrow + 1) }
   Panels { count, groups: [wide_group, narrow_group] }
+}
+
+// Groups panels that may each have a different width.
+internal fn tally(widths: [Length]) -> Panels {
+  require widths.size >= 1
+
+  var groups = List<PanelGroup>()
+  for width in widths { add_panel(edit groups, width) }
+  Panels { count: widths.size, groups }
+}
+
+fn add_panel(edit groups: List<PanelGroup>, width: Length) {
+  at = groups.find_where(group => group.width <= width) else groups.size
+  if at < groups.size and groups[at].width == width {
+    groups[at].count += 1
+  } else {
+    groups.insert(at, PanelGroup { count: 1, width })
+  }
 }
 
 pub fn Panels.seams(self) -> Int { @count - 1 }

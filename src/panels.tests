@@ -21,3 +21,15 @@ test "the widest piece fits the narrowest loom" {
   widest = Cm.units(Int.max_value())
   expect divide(widest, 0.01).groups == [PanelGroup { count: Int.max_value(), width: 0.01 }]
 }
+
+test "uneven panels are listed once for each width, widest first" {
+  expect tally([21, 24, 20, 21, 22.5, 24, 21]) == Panels {
+    count: 7,
+    groups: [
+      PanelGroup { count: 2, width: 24 },
+      PanelGroup { count: 1, width: 22.5 },
+      PanelGroup { count: 3, width: 21 },
+      PanelGroup { count: 1, width: 20 },
+    ],
+  }
+}
