@@ -1,0 +1,104 @@
+import ./panels { divide }
+import ./piece { Layout }
+import ./samples { group_of, plain_cloth }
+import ./sections { spread }
+
+// The ground is white.
+fn moved(stripes: [(Str, Length)], width: Length, limit: Length) -> List<Length> {
+  piece = Piece { ..plain_cloth(), width_cm: width, warp_threads_per_cm: 100 }
+  across = spread(Layout { groups: [group_of(stripes)] }, piece)
+  keep_stripes_whole(divide(width, limit).widths(), across, piece, limit)
+}
+
+test "a seam may move until a panel is just at her limit" {
+  expect moved([("white", 28), ("red", 5)], width: 60, limit: 32) == [28, 32]
+  expect moved([("white", 28), ("red", 5)], width: 60, limit: 31.99) fails :no_room_to_move_seams
+}
+
+test "a stripe that's wider than her limit can't be kept whole, unless it's the ground's color" {
+  expect moved([("red", 42.01)], width: 60, limit: 42) fails :no_room_to_move_seams
+  expect moved([("red", 60)], width: 60, limit: 42) fails :no_room_to_move_seams
+  expect moved([("white", 60)], width: 60, limit: 42) == [30, 30]
+  expect moved([("red", 42)], width: 42, limit: 42) == [42]
+}
+
+test "if two seams can't both have their nearer edges, the left one chooses first" {
+  stripes: [(Str, Length)] = [("white", 26), ("red", 9), ("white", 20), ("red", 9)]
+  expect moved(stripes, width: 90, limit: 38) == [26, 38, 26]
+  expect moved(stripes, width: 90, limit: 37.99) == [26, 29, 35]
+}
+
+test "a seam takes its farther edge if the nearer would leave a later seam nowhere to go" {
+  expect moved([("white", 26), ("red", 9), ("white", 15), ("red", 14)], width: 90, limit: 37)
+    == [35, 29, 26]
+}
+
+test "two seams in one stripe go to its two edges" {
+  expect moved([("white", 29), ("red", 40)], width: 90, limit: 42) == [29, 40, 21]
+}
+
+// NOTES.md asks the owner about this.
+test "a seam that cuts no stripe isn't moved to make room for another" {
+  expect moved([("white", 37), ("red", 6)], width: 120, limit: 42) fails :no_room_to_move_seams
+}
+
+test "a seam moves in the widest piece" {
+  half = Int.max_value() / 2
+  wider = Cm.units(half + 9)
+  expect moved([("red", wider)], width: Cm.units(Int.max_value()), limit: wider)
+    == [wider, Cm.units(half - 8)]
+}
+
+// The rest compares that with a model, which paints the cloth a hundredth of a centimeter at a time
+// and tries every choice of edges.
+
+type Dye = white | red | blue
+type Sliver = Int where 1 <= it <= 9
+
+// Where a seam may go, best first.
+fn places_for(seam: Int, cloth: [Dye]) -> List<Int> {
+  dye = cloth[seam]
+  if dye is :white or cloth[seam - 1] != dye { return [seam] }
+
+  var left = seam, right = seam
+  while left > 0 and cloth[left - 1] == dye { left -= 1 }
+  while right < cloth.size and cloth[right] == dye { right += 1 }
+  [left, right].sorted_by(edge => ((edge - seam).abs(), (2 * edge - cloth.size).abs(), edge))
+}
+
+fn modeled(cloth: [Dye], limit: Int) -> List<Int>? {
+  var even = List.filled(cloth.size.ceil_div(limit), 0)
+  for unit in 0..cloth.size { even[unit % even.size] += 1 }
+
+  var ways: List<List<Int>> = [[]]
+  for at in 1..even.size {
+    places = places_for(even[..at].sum(), cloth)
+    ways = ways.flat_map(widths => places.map(seam => widths + [seam - widths.sum()]))
+  }
+
+  ways
+    .map(widths => widths + [cloth.size - widths.sum()])
+    .first_where(widths => widths.all(width => 0 < width <= limit))
+}
+
+test "the seams go where the model puts them, at each limit that gives up to six panels" (
+  first: (Dye, Sliver),
+  rest: List<(Dye, Sliver)>,
+  ground: Sliver?,
+) {
+  var stripes = List<(Str, Length)>(), cloth = List<Dye>()
+  for (dye, width) in [first] + rest.first_items(20) {
+    stripes.push((dye.name, Cm.units(width)))
+    cloth.grow_by(width, dye)
+  }
+
+  cloth.grow_by(ground else 0, :white)
+  full = Cm.units(cloth.size)
+  for limit in cloth.size.ceil_div(6)..=cloth.size {
+    if modeled(cloth, limit) is some(widths) {
+      expect moved(stripes, full, Cm.units(limit)).map(width => width.units) == widths
+    } else {
+      expect moved(stripes, full, Cm.units(limit)) fails :no_room_to_move_seams
+    }
+  }
+}
