@@ -24,7 +24,7 @@ pub proof fn the_plan_is_the_priced_warp(
       quote.threads,
       sections.sections_of(layout, piece),
       piece,
-      quote.panels,
+      plan.widths_in(winding),
     )
   }
 }
@@ -38,11 +38,6 @@ pub proof fn every_planned_panel_fits_her_loom(
     winding.panels.size == quote.panels.count
       and winding.panels.sum(panel => panel.width.units) == piece.width_cm.units
       and every panel in winding.panels { panel.width <= weaver.max_panel_width_cm }
-  }
-
-  if Quote.new(piece, weaver, collective) returns quote and quote.plan is some(winding) {
-    prove every width in quote.panels.widths() { width <= weaver.max_panel_width_cm }
-    prove every at, panel in winding.panels { panel.width == quote.panels.widths()[at] }
   }
 }
 

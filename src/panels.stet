@@ -1,5 +1,7 @@
 // Divides a piece into panels that are narrow enough for the weaver's loom.
 
+import ./piece { max_layout_panels }
+import ./problem { Problem }
 import ./units { Cm, Count, Length }
 
 pub data PanelGroup { count: Count, width: Length }
@@ -54,13 +56,18 @@ fn add_panel(edit groups: List<PanelGroup>, width: Length) {
 
 pub fn Panels.seams(self) -> Int { @count - 1 }
 
-// The width of each panel, from left to right.
+// The width of each panel, from left to right, for a layout's plan.
 internal fn Panels.widths(self) -> List<Length> {
-  claim result.size == @groups.sum(group => group.count)
-  claim result.sum(width => width.units) == @groups.sum(group => group.count * group.width.units)
-  claim every width in result {
-    any group in @groups { group.width == width }
+  claim if @count > 100 { fails :too_many_panels } else { succeeds }
+  claim if succeeds {
+    result.size == @groups.sum(group => group.count)
+      and result.sum(width => width.units) == @groups.sum(group => group.count * group.width.units)
+      and every width in result {
+        any group in @groups { group.width == width }
+      }
   }
+
+  if @count > max_layout_panels { fail Problem.too_many_panels }
 
   @groups.flat_map(group => List.filled(group.count, group.width))
 }

@@ -30,6 +30,7 @@ pub const max_layout_panels = 100
 pub data Layout {
   mirrored: Bool = false,  // whether the same stripes also run inward from the right edge
   groups: List<StripeGroup> = [],
+  whole_stripes: Bool = false,  // whether a seam that would cut a stripe moves to its edge
 }
 
 pub data StripeGroup { stripes: LayoutStripes, repeat: Count = 1 }

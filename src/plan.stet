@@ -2,9 +2,7 @@
 
 part plan_rules
 
-import ./panels { Panels, cover }
 import ./piece { Piece, count_across, length_of_a_thread, max_layout_panels }
-import ./problem { Problem }
 import ./sections { Section, SharedColor, holds_a_thread, width_across }
 import ./spacing {
   Spacing, a_stretch_gets_its_part, all_centers_are_inside, centers_are_mirrored, centers_before,
@@ -23,22 +21,16 @@ pub data PanelPlan { width: Length, threads: Int, runs: List<Run> }
 pub data Plan { thread_length: Cm, panels: List<PanelPlan> } where panels.size <= max_layout_panels
 
 // Returns the warp twice: counted by color for buying its yarn, and as a plan for winding it.
-pub fn draw(sections: [Section], piece: Piece, panels: Panels) -> (Threads, Plan) {
+pub fn draw(sections: [Section], piece: Piece, widths: [Length]) -> (Threads, Plan) {
   proved require width_across(sections) == piece.width_cm.units
-  proved require cover(panels, piece.width_cm)
+  proved require joined_width(widths) == piece.width_cm.units and widths.size <= max_layout_panels
 
-  claim if fails Problem(problem) {
-    problem is :too_large or (problem is :too_many_panels and panels.count > 100)
-  }
-
-  claim if succeeds { is_drawn_from(result.1, result.0, sections, piece, panels) }
-
-  if panels.count > max_layout_panels { fail Problem.too_many_panels }
+  claim succeeds or fails :too_large
+  claim if succeeds { is_drawn_from(result.1, result.0, sections, piece, widths) }
 
   total = count_across(piece.width_cm, piece.warp_threads_per_cm)
   spacing = Spacing { width: piece.width_cm, threads: total }
   warp = wind(sections, spacing)
-  widths = panels.widths()
   plan = Plan {
     thread_length: Cm.units(piece.thread_length()),
     panels: cut_at_seams(warp, widths, spacing),

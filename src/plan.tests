@@ -6,7 +6,7 @@ import ./units { Density }
 
 fn drawn(layout: Layout, width: Length, limit: Length, density: Density = 10) -> (Threads, Plan) {
   piece = Piece { ..plain_cloth(), width_cm: width, warp_threads_per_cm: density }
-  draw(spread(layout, piece), piece, divide(width, limit))
+  draw(spread(layout, piece), piece, divide(width, limit).widths())
 }
 
 fn Plan.in_words(self) -> List<Text> {

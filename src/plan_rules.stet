@@ -66,6 +66,8 @@ spec fn changes_color_each_time(runs: [Run]) -> Bool {
 
 spec fn joined_width(widths: [Length]) -> Int { widths.sum(width => width.units) }
 
+pub spec fn widths_in(plan: Plan) -> [Length] { plan.panels.map(panel => panel.width) }
+
 // Whether each panel has its width, and runs for just as many threads as have their centers in it.
 pub spec fn follows_the_seams(panels: [PanelPlan], widths: [Length], spacing: Spacing) -> Bool {
   panels.size == widths.size and every at, panel in panels {
@@ -105,7 +107,7 @@ pub spec fn is_drawn_from(
   threads: Threads,
   sections: [Section],
   piece: Piece,
-  panels: Panels,
+  widths: [Length],
 ) -> Bool {
   spacing = Spacing { width: piece.width_cm, threads: threads.total }
   threads.total == (piece.width_cm.units * piece.warp_threads_per_cm.units).ceil_div(10_000)
@@ -114,10 +116,9 @@ pub spec fn is_drawn_from(
     and winds_the_threads(plan, threads)
     and plan.thread_length.units == length_of_a_thread(piece)
     and width_across(sections) == piece.width_cm.units
-    and plan.panels.size == panels.count
-    and panels.count <= 100
+    and widths.size <= 100
     and follows_the_sections(colors_across(plan.panels), sections, spacing)
-    and follows_the_seams(plan.panels, panels.widths(), spacing)
+    and follows_the_seams(plan.panels, widths, spacing)
 }
 
 // A section gets its part of the threads, and at least one if it's as wide as one.
@@ -144,9 +145,9 @@ pub proof fn every_section_can_be_warped(
   threads: Threads,
   sections: [Section],
   piece: Piece,
-  panels: Panels,
+  widths: [Length],
 ) {
-  require is_drawn_from(plan, threads, sections, piece, panels)
+  require is_drawn_from(plan, threads, sections, piece, widths)
 
   claim if any section in sections {
     section.color.value == color and holds_a_thread(section, piece)
@@ -181,9 +182,9 @@ pub proof fn every_color_is_counted(
   threads: Threads,
   sections: [Section],
   piece: Piece,
-  panels: Panels,
+  widths: [Length],
 ) {
-  require is_drawn_from(plan, threads, sections, piece, panels)
+  require is_drawn_from(plan, threads, sections, piece, widths)
 
   claim plan.panels.sum(panel => threads_of(color, panel.runs))
     == threads.by_color.sum(each => if each.color == color { each.threads } else { 0 })

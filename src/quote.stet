@@ -9,10 +9,11 @@ import ./piece { Layout, Piece, bands_fit, has_a_band_of, has_a_stripe_of }
 import ./plan { Plan }
 import ./prices { Channel, Prices, Sale }
 import ./problem { Problem }
+import ./seams
 import ./sections
 import ./spacing { Spacing, is_within_a_thread }
 import ./threads { Threads }
-import ./units { Amount, Discount, Minutes }
+import ./units { Amount, Discount, Length, Minutes }
 import ./weaver { Weaver }
 import ./yarn { Yarn }
 
@@ -32,10 +33,7 @@ spec fn layout_has_problem(piece: Piece, weaver: Weaver, problem: Problem) -> Bo
   match problem {
     :too_many_panels => piece.width_cm.units > 100 * weaver.max_panel_width_cm.units
     :no_color_change_speed => weaver.color_changes_per_hour is none
-      and work_out_warp(piece, panels.divide(piece.width_cm, weaver.max_panel_width_cm)) returns (
-        _,
-        winding,
-      )
+      and work_out_warp(piece, weaver.max_panel_width_cm) returns (_, _, winding)
       and plan.changes_in(winding) > 0
     else => sections.has_problem(layout, piece, problem)
   }
@@ -46,7 +44,15 @@ spec fn is_planned(piece: Piece, division: Panels, warp: Threads, winding: Plan?
   layout = piece.layout else return winding is none
   sections.layout_fits(layout, piece)
     and winding is some(drawn)
-    and plan.is_drawn_from(drawn, warp, sections.sections_of(layout, piece), piece, division)
+    and drawn.panels.size == division.count
+    and plan.is_drawn_from(
+      drawn,
+      warp,
+      sections.sections_of(layout, piece),
+      piece,
+      plan.widths_in(drawn),
+    )
+    and (layout.whole_stripes or (division.widths() returns even and plan.widths_in(drawn) == even))
 }
 
 pub fn Quote.new(piece: Piece, weaver: Weaver, collective: Collective) -> Quote fails Problem {
@@ -103,8 +109,7 @@ pub fn Quote.new(piece: Piece, weaver: Weaver, collective: Collective) -> Quote 
     prices.follows_the_terms(result.prices, result.minutes, collective)
   }
 
-  division = panels.divide(piece.width_cm, weaver.max_panel_width_cm)
-  (warp, winding) = work_out_warp(piece, division)
+  (division, warp, winding) = work_out_warp(piece, weaver.max_panel_width_cm)
   change_count = winding?.color_changes() else 0
   materials = yarn.estimate(piece, warp, collective)
   work = labor.estimate(piece, weaver, division, warp.total, change_count)
@@ -120,12 +125,17 @@ pub fn Quote.new(piece: Piece, weaver: Weaver, collective: Collective) -> Quote 
   }
 }
 
-fn work_out_warp(piece: Piece, division: Panels) -> (Threads, Plan?) {
-  proved require panels.cover(division, piece.width_cm)
+fn work_out_warp(piece: Piece, limit: Length) -> (Panels, Threads, Plan?) {
+  even = panels.divide(piece.width_cm, limit)
+  layout = piece.layout else return (even, threads.count(piece), none)
+  across = sections.spread(layout, piece)
+  var widths = even.widths()
+  if layout.whole_stripes {
+    widths = seams.keep_stripes_whole(widths, across, piece, limit)
+  }
 
-  layout = piece.layout else return (threads.count(piece), none)
-  (warp, winding) = plan.draw(sections.spread(layout, piece), piece, division)
-  (warp, winding)
+  (warp, winding) = plan.draw(across, piece, widths)
+  (panels.tally(widths), warp, winding)
 }
 
 // Whether she gets all that's left of the buyer's money, and that pays for her hours at the rate.
@@ -246,7 +256,7 @@ pub proof fn no_color_goes_unpaid(
         quote.threads,
         sections.sections_of(layout, piece),
         piece,
-        quote.panels,
+        plan.widths_in(winding),
       )
     }
 

@@ -417,3 +417,126 @@ test "a layout that can't be priced says why" with scenarios {
       == refusal(2, `weaver: "color_changes_per_hour": must be more than 0`)
   })
 }
+
+fn huipil_with_whole_stripes(value: Str) -> List<u8> {
+  laid_out_huipil.replace(`"groups"`, "\"whole_stripes\": {value}, \"groups\"")
+}
+
+// The widths that head the plan's tables, from left to right.
+fn planned_widths(outcome: CommandResult) -> List<Text> {
+  outcome.stdout.lines()
+    .filter(line => line.starts_with("Panel "))
+    .map(line => Text(line.words().list()[2]))
+}
+
+test "whole_stripes changes nothing if the seams are in the ground, and must be true or false"
+    with scenarios {
+  with_examples(() => {
+    write_file("piece", laid_out_huipil)
+    before = price()
+    write_file("piece", huipil_with_whole_stripes("true"))
+    expect price() == before
+    write_file("piece", huipil_with_whole_stripes(`"yes"`))
+    expect price() == refusal(2, `piece: "layout.whole_stripes": must be true or false`)
+  })
+}
+
+test "a huipil's seams move out of its red stripes, and its prices follow" with scenarios {
+  with_examples(() => {
+    write_file("weaver", her_speeds.replace("42", "25"))
+    write_file("piece", huipil_with_whole_stripes("true"))
+    quote = price()
+    expect planned_widths(quote) == ["24.00", "21.00", "21.00", "24.00"]
+    expect tables(quote, "Panels") == ["24.00 cm wide 2, 21.00 cm wide 2"]
+
+    motif = "añil 19, white 24, red 72, white 24, añil 19"
+    expect tables(quote, "Panel") == [
+      "white 101, {motif}, white 202, añil 19, white 24, red 72, total 576",
+      "white 24, añil 19, white 202, {motif}, white 101, total 504",
+      "white 101, {motif}, white 202, añil 19, white 24, total 504",
+      "red 72, white 24, añil 19, white 202, {motif}, white 101, total 576",
+    ]
+    expect has_row(quote, "total 65.07")
+    expect has_row(quote, "color changes 0:51")
+    expect lowest_price(quote) == "2223.63"
+    expect quote.stdout.contains("  wholesale  2557.18 ")
+    expect quote.stdout.contains("  retail     4091.49 ")
+
+    cut = price_changed("piece", "true", "false")
+    expect tables(cut, "Panels") == ["22.50 cm wide 4"]
+    expect lowest_price(cut) == "2224.56"
+    for title in ["Warp", "Yarn"] { expect tables(cut, title) == tables(quote, title) }
+  })
+}
+
+fn price_whole(width: Str, stripes: [(Str, Str)], mirrored: Bool = false) -> CommandResult {
+  listed =
+    stripes.map(((color, cm)) => "\{ \"color\": \"{color}\", \"width_cm\": {cm} }").join(", ")
+  price_cloth(width, """
+    \{ "whole_stripes": true, "mirrored": {mirrored}, "groups": [\{ "stripes": [{listed}] }] }
+    """)
+}
+
+test "the Panels table is widest first, and the plan is from left to right" with scenarios {
+  with_examples(() => {
+    two = price_whole("60", [("white", "28"), ("red", "5")])
+    expect planned_widths(two) == ["28.00", "32.00"]
+    expect tables(two, "Panel") == ["white 280, total 280", "red 50, white 270, total 320"]
+    expect tables(two, "Panels") == ["32.00 cm wide 1, 28.00 cm wide 1"]
+    expect lowest_price(two) == "318.18"
+
+    three = price_whole("100", [("white", "32"), ("añil", "2")])
+    expect planned_widths(three) == ["34.00", "32.67", "33.33"]
+    expect tables(three, "Panel")
+      == ["white 320, añil 20, total 340", "white 327, total 327", "white 333, total 333"]
+    expect tables(three, "Panels") == ["34.00 cm wide 1, 33.33 cm wide 1, 32.67 cm wide 1"]
+    expect lowest_price(three) == "502.60"
+  })
+}
+
+test "a stripe's last thread joins the rest of it" with scenarios {
+  with_examples(() => {
+    quote = price_whole("60", [("white", "28"), ("red", "2.05")])
+    expect planned_widths(quote) == ["30.05", "29.95"]
+    expect tables(quote, "Panel") == ["white 280, red 21, total 301", "white 299, total 299"]
+    expect lowest_price(quote) == "318.04"
+    expect tables(price_changed("piece", "true", "false"), "Panel")[1]
+      == "red 1, white 299, total 300"
+  })
+}
+
+test "a seam between two stripes moves only if they're one color" with scenarios {
+  with_examples(() => {
+    alike = price_whole("60", [("white", "27"), ("red", "3")], mirrored: true)
+    expect planned_widths(alike) == ["27.00", "33.00"]
+    expect tables(alike, "Panel") == ["white 270, total 270", "red 60, white 270, total 330"]
+    expect lowest_price(alike) == "318.22"
+
+    unlike = price_whole("60", [("white", "27"), ("red", "3"), ("añil", "3")])
+    expect planned_widths(unlike) == ["30.00", "30.00"]
+    expect lowest_price(unlike) == "319.03"
+  })
+}
+
+test "she needs no speed for a color change that a moved seam takes away" with scenarios {
+  with_examples(() => {
+    write_file("weaver", her_speeds.replace(",\n  \"color_changes_per_hour\": 40", ""))
+    quote = price_whole("60", [("red", "31")])
+    expect tables(quote, "Panel") == ["red 310, total 310", "white 290, total 290"]
+    expect not quote.stdout.contains("color changes")
+    expect lowest_price(quote) == "318.72"
+    expect price_changed("piece", `"whole_stripes": true,`, "")
+      == refusal(2, `the layout has color changes, and the weaver has no "color_changes_per_hour"`)
+  })
+}
+
+test "a piece is refused if its moved seams wouldn't fit her loom" with scenarios {
+  with_examples(() => {
+    too_wide = refusal(
+      2,
+      `moving the seams for "whole_stripes" would make a panel wider than the weaver's limit`,
+    )
+    expect price_whole("84", [("white", "41"), ("red", "2")]) == too_wide
+    expect price_whole("60", [("red", "43")]) == too_wide
+  })
+}
