@@ -67,3 +67,17 @@ sed 's/: 0.1,/: 10000000, "color_changes_per_hour": 60,/' weaver > changing
 
 # Every seam cuts a stripe, so each of the stripes ends in a change, which takes her a minute.
 grep -Eq '^  color changes +166:40$' out
+
+# With whole_stripes, each seam moves left to the end of a stripe, which saves her that change. The
+# last panel grows by 99 cm, so she needs a wider loom.
+sed 's/"groups"/"whole_stripes": true, &/' laid_out > whole
+code=0
+"$PROGRAM" whole --weaver changing --collective collective > out 2> err || code=$?
+[ "$code" = 2 ]
+grep -q 'would make a panel wider' err
+
+sed 's/: 10000000,/: 10000099,/' changing > wider
+"$PROGRAM" whole --weaver wider --collective collective > out
+grep -Eq '^  10000099.00 cm wide +1$' out
+grep -Eq '^  9999999.00 cm wide +99$' out
+grep -Eq '^  color changes +165:01$' out
