@@ -2,19 +2,108 @@
 // hundredths of a centimeter from the left of the piece.
 
 import ./piece { Piece }
-import ./sections { Section }
+import ./sections { Section, width_across }
 import ./units { Length }
 
 // A stripe, together with its neighbors of the same color.
-pub data Span { left: Int, right: Int }
+data Span { left: Int, right: Int }
 
 // Where a seam may go. If it cuts no stripe, both are where it already is.
 pub data Choice { preferred: Int, other: Int }
 
+// Whether a seam there is inside a stripe, or between two of one color, that isn't the ground's.
+pub spec fn cuts_a_stripe(seam: Int, sections: [Section], piece: Piece) -> Bool {
+  any at in 0..sections.size { cuts_section(seam, at, sections, piece) }
+}
+
+spec fn cuts_section(seam: Int, at: Int, sections: [Section], piece: Piece) -> Bool {
+  require 0 <= at < sections.size
+
+  left = width_across(sections[..at])
+  color = sections[at].color
+  color.value != piece.ground_color
+    and (left < seam < left + sections[at].width.units
+      or (seam == left and at > 0 and sections[at - 1].color == color))
+}
+
+// The first place that cuts no stripe, going left from a seam.
+pub spec fn left_edge(seam: Int, sections: [Section], piece: Piece) -> Int {
+  claim min(seam, 0) <= result <= seam
+  claim result <= 0 or not cuts_a_stripe(result, sections, piece)
+  claim every passed in result + 1..=seam { cuts_a_stripe(passed, sections, piece) }
+
+  if seam <= 0 or not cuts_a_stripe(seam, sections, piece) { return seam }
+  left_edge(seam - 1, sections, piece)
+}
+
+// The same, going right.
+pub spec fn right_edge(seam: Int, sections: [Section], piece: Piece) -> Int {
+  decreases piece.width_cm.units - seam
+
+  claim seam <= result <= max(seam, piece.width_cm.units)
+  claim result >= piece.width_cm.units or not cuts_a_stripe(result, sections, piece)
+  claim every passed in seam..result { cuts_a_stripe(passed, sections, piece) }
+
+  if seam >= piece.width_cm.units or not cuts_a_stripe(seam, sections, piece) { return seam }
+  right_edge(seam + 1, sections, piece)
+}
+
+// The nearer edge, then the one that's nearer the piece's middle, and then the left one.
+pub spec fn preferred_edge(seam: Int, sections: [Section], piece: Piece) -> Int {
+  left = left_edge(seam, sections, piece)
+  right = right_edge(seam, sections, piece)
+  if seam - left < right - seam { return left }
+  if seam - left > right - seam { return right }
+
+  width = piece.width_cm.units
+  if (2 * right - width).abs() < (2 * left - width).abs() { right } else { left }
+}
+
+pub spec fn is_the_choice_for(
+  seam: Int,
+  choice: Choice,
+  sections: [Section],
+  piece: Piece,
+) -> Bool {
+  choice.preferred == preferred_edge(seam, sections, piece)
+    and min(choice.preferred, choice.other) == left_edge(seam, sections, piece)
+    and max(choice.preferred, choice.other) == right_edge(seam, sections, piece)
+}
+
+pub fn choices_for(seams: [Int], sections: [Section], piece: Piece) -> List<Choice> {
+  proved require width_across(sections) == piece.width_cm.units
+
+  claim result.size == seams.size
+  claim every at, choice in result { is_the_choice_for(seams[at], choice, sections, piece) }
+
+  spans = stripe_spans(sections, piece)
+  prove every seam in seams { has_the_spans_edges(seam, spans, sections, piece) } by {
+    spans_end_at_the_edges(seam, spans, sections, piece)
+  }
+
+  seams.map(seam => choice_for(seam, spans, piece.width_cm))
+}
+
 // A stripe of the ground's color is left out, since it counts as ground.
-pub fn stripe_spans(sections: [Section], piece: Piece) -> List<Span> {
+fn stripe_spans(sections: [Section], piece: Piece) -> List<Span> {
+  proved require width_across(sections) == piece.width_cm.units
+
+  claim are_in_order(result, piece.width_cm.units)
+  claim every seam: Int {
+    is_inside(seam, result) == cuts_a_stripe(seam, sections, piece)
+  }
+
   var spans = List<Span>(), left = 0
   for at, section in sections {
+    invariant left == width_across(sections[..at]) and are_in_order(spans, left)
+    invariant if at > 0 and sections[at - 1].color.value != piece.ground_color {
+      spans.size > 0 and spans[spans.size - 1].right == left
+    }
+
+    invariant every seam: Int {
+      is_inside(seam, spans) == any done in 0..at { cuts_section(seam, done, sections, piece) }
+    }
+
     right = left + section.width.units
     if section.color.value != piece.ground_color {
       if at > 0 and sections[at - 1].color == section.color {
@@ -30,7 +119,45 @@ pub fn stripe_spans(sections: [Section], piece: Piece) -> List<Span> {
   spans
 }
 
-pub fn choice_for(seam: Int, spans: [Span], width: Length) -> Choice {
+spec fn is_inside(seam: Int, spans: [Span]) -> Bool {
+  any span in spans { span.left < seam < span.right }
+}
+
+spec fn are_in_order(spans: [Span], width: Int) -> Bool {
+  every at, span in spans {
+    0 <= span.left < span.right <= width
+      and every earlier in 0..at { spans[earlier].right <= span.left }
+  }
+}
+
+spec fn has_the_spans_edges(seam: Int, spans: [Span], sections: [Section], piece: Piece) -> Bool {
+  left = left_edge(seam, sections, piece)
+  right = right_edge(seam, sections, piece)
+  (is_inside(seam, spans) or (left == seam and right == seam)) and every span in spans {
+    if span.left < seam < span.right { left == span.left and right == span.right }
+  }
+}
+
+proof fn spans_end_at_the_edges(seam: Int, spans: [Span], sections: [Section], piece: Piece) {
+  require are_in_order(spans, piece.width_cm.units)
+  require every place: Int {
+    is_inside(place, spans) == cuts_a_stripe(place, sections, piece)
+  }
+
+  claim has_the_spans_edges(seam, spans, sections, piece)
+
+  prove every span in spans {
+    not is_inside(span.left, spans) and not is_inside(span.right, spans)
+  }
+
+  prove every span in spans {
+    not cuts_a_stripe(span.left, sections, piece) and not cuts_a_stripe(span.right, sections, piece)
+  }
+}
+
+fn choice_for(seam: Int, spans: [Span], width: Length) -> Choice {
+  proved require are_in_order(spans, width.units)
+
   cut = spans.first_where(span => span.left < seam < span.right)
     else return Choice { preferred: seam, other: seam }
   if prefers_left(seam, cut, width) {
@@ -41,6 +168,8 @@ pub fn choice_for(seam: Int, spans: [Span], width: Length) -> Choice {
 }
 
 fn prefers_left(seam: Int, cut: Span, width: Length) -> Bool {
+  proved require 0 <= cut.left < seam < cut.right
+
   to_left = seam - cut.left
   to_right = cut.right - seam
 

@@ -6,7 +6,7 @@ import ./sections { spread }
 fn edges_for(seam: Int, stripes: [(Str, Length)], mirrored: Bool = false) -> (Int, Int) {
   piece = plain_cloth()
   across = spread(Layout { mirrored, groups: [group_of(stripes)] }, piece)
-  choice = choice_for(seam, stripe_spans(across, piece), piece.width_cm)
+  choice = choices_for([seam], across, piece)[0]
   (choice.preferred, choice.other)
 }
 

@@ -9,6 +9,8 @@ pub data PanelGroup { count: Count, width: Length }
 // Panels of the same width are grouped, widest first.
 pub data Panels { count: Count, groups: List<PanelGroup> }
 
+pub spec fn joined_width(widths: [Length]) -> Int { widths.sum(width => width.units) }
+
 pub spec fn cover(panels: Panels, width: Length) -> Bool {
   panels.groups.sum(group => group.count) == panels.count
     and panels.groups.sum(group => group.count * group.width.units) == width.units

@@ -2,6 +2,7 @@
 
 part plan_rules
 
+import ./panels { joined_width }
 import ./piece { Piece, count_across, length_of_a_thread, max_layout_panels }
 import ./sections { Section, SharedColor, holds_a_thread, width_across }
 import ./spacing {

@@ -64,8 +64,6 @@ spec fn changes_color_each_time(runs: [Run]) -> Bool {
   every i in 1..runs.size { runs[i - 1].color != runs[i].color }
 }
 
-spec fn joined_width(widths: [Length]) -> Int { widths.sum(width => width.units) }
-
 pub spec fn widths_in(plan: Plan) -> [Length] { plan.panels.map(panel => panel.width) }
 
 // Whether each panel has its width, and runs for just as many threads as have their centers in it.

@@ -1,11 +1,56 @@
 // Moves seams out of the stripes, as far as the weaver's panel limit allows. The piece's own two
 // edges are treated as seams that never move, so that each panel lies between two seams.
 
-import ./edges { Choice, choice_for, stripe_spans }
+import ./edges { Choice, choices_for, left_edge, preferred_edge, right_edge }
+import ./panels { joined_width }
 import ./piece { Piece }
 import ./problem { Problem }
-import ./sections { Section }
+import ./sections { Section, width_across }
 import ./units { Cm, Length }
+
+// Where the seam is that has this many panels on its left.
+pub spec fn seam_after(count: Int, widths: [Length]) -> Int {
+  require 0 <= count <= widths.size
+
+  joined_width(widths[..count])
+}
+
+// Whether each seam is on an edge of the stripe that it cut, or has stayed if it cut none, and each
+// panel fits her loom.
+pub spec fn is_a_move(
+  moved: [Length],
+  widths: [Length],
+  sections: [Section],
+  piece: Piece,
+  limit: Length,
+) -> Bool {
+  moved.size == widths.size
+    and (every width in moved { width <= limit })
+    and every at in 0..=widths.size {
+      seam_after(at, moved) == left_edge(seam_after(at, widths), sections, piece)
+        or seam_after(at, moved) == right_edge(seam_after(at, widths), sections, piece)
+    }
+}
+
+// Whether each seam has the edge that it prefers, or else that would make some panel too wide.
+pub spec fn is_as_preferred(
+  moved: [Length],
+  widths: [Length],
+  sections: [Section],
+  piece: Piece,
+  limit: Length,
+) -> Bool {
+  require moved.size == widths.size
+
+  (every at in 0..=widths.size {
+    seam_after(at, moved) == preferred_edge(seam_after(at, widths), sections, piece)
+  })
+    or any at in 1..=widths.size {
+      preferred_edge(seam_after(at, widths), sections, piece)
+          - preferred_edge(seam_after(at - 1, widths), sections, piece)
+        > limit.units
+    }
+}
 
 // Takes the panels' widths from left to right, and returns them once the seams have moved.
 pub fn keep_stripes_whole(
@@ -14,17 +59,90 @@ pub fn keep_stripes_whole(
   piece: Piece,
   limit: Length,
 ) -> List<Length> {
-  spans = stripe_spans(sections, piece)
-  choices = seams_around(widths).map(seam => choice_for(seam, spans, piece.width_cm))
-  widths_between(choose(choices, limit))
+  proved require width_across(sections) == piece.width_cm.units
+  proved require joined_width(widths) == piece.width_cm.units
+  proved require (widths.size - 1) * limit.units < piece.width_cm.units
+
+  claim if succeeds { joined_width(result) == piece.width_cm.units }
+  claim if succeeds {
+    is_a_move(result, widths, sections, piece, limit)
+      and is_as_preferred(result, widths, sections, piece, limit)
+  }
+
+  claim succeeds or fails :no_room_to_move_seams
+  claim if fails {
+    every moved: List<Length> { not is_a_move(moved, widths, sections, piece, limit) }
+  }
+
+  choices = choices_for(seams_around(widths), sections, piece)
+  prove every moved: List<Length> {
+    if is_a_move(moved, widths, sections, piece, limit) {
+      is_a_fit(seams_of(moved), choices, limit)
+    }
+  }
+
+  seams = choose(choices, limit)
+  prove every at in 0..=widths.size {
+    choices.map(choice => choice.preferred)[at]
+      == preferred_edge(seam_after(at, widths), sections, piece)
+  }
+
+  prove seams[0] == 0 and seams[widths.size] == piece.width_cm.units
+
+  // No two seams have met or crossed, since one panel fewer couldn't cover the piece.
+  prove every at in 1..seams.size { seams[at - 1] < seams[at] } by {
+    panels_reach_no_further(0, at - 1, seams, limit)
+    panels_reach_no_further(at, widths.size, seams, limit)
+  }
+
+  widths_between(seams)
+}
+
+spec fn is_offered(seam: Int, choice: Choice) -> Bool {
+  seam == choice.preferred or seam == choice.other
+}
+
+spec fn panels_fit(seams: [Int], limit: Length) -> Bool {
+  every at in 1..seams.size { seams[at] - seams[at - 1] <= limit.units }
+}
+
+spec fn is_a_fit(seams: [Int], choices: [Choice], limit: Length) -> Bool {
+  seams.size == choices.size
+    and panels_fit(seams, limit)
+    and every at, seam in seams { is_offered(seam, choices[at]) }
+}
+
+proof fn panels_reach_no_further(from: Int, to: Int, seams: [Int], limit: Length) {
+  require 0 <= from <= to < seams.size, panels_fit(seams, limit)
+
+  claim seams[to] - seams[from] <= (to - from) * limit.units
+
+  if from < to { panels_reach_no_further(from, to - 1, seams, limit) }
 }
 
 // From left to right, each seam gets the edge that it prefers if all the panels can still fit.
 fn choose(choices: [Choice], limit: Length) -> List<Int> {
+  proved require every choice in choices { min(choice.preferred, choice.other) >= 0 }
+  proved require choices.size >= 1 and choices[0].preferred == choices[0].other
+
+  spec wished = choices.map(choice => choice.preferred)
+
+  claim if succeeds { is_a_fit(result, choices, limit) }
+  claim if succeeds and panels_fit(wished, limit) { result == wished }
+  claim if fails {
+    fails :no_room_to_move_seams and every other: List<Int> { not is_a_fit(other, choices, limit) }
+  }
+
   var seams = leftmost_fit(choices, limit)
+  prove if panels_fit(wished, limit) { is_a_fit(wished, choices, limit) }
 
   // A seam can only move right from there, which narrows the panel after it.
   for at in 1..seams.size {
+    invariant is_a_fit(seams, choices, limit)
+    invariant if panels_fit(wished, limit) {
+      every i, seam in seams { seam <= wished[i] and (i >= at or seam == wished[i]) }
+    }
+
     preferred = choices[at].preferred
     if preferred > seams[at] and preferred - seams[at - 1] <= limit.units { seams[at] = preferred }
   }
@@ -34,8 +152,28 @@ fn choose(choices: [Choice], limit: Length) -> List<Int> {
 
 // Puts each seam on its left edge, unless that makes the panel after it too wide.
 fn leftmost_fit(choices: [Choice], limit: Length) -> List<Int> {
+  proved require every choice in choices { min(choice.preferred, choice.other) >= 0 }
+  proved require choices.size >= 1
+
+  claim succeeds or fails :no_room_to_move_seams
+  claim if succeeds { is_a_fit(result, choices, limit) }
+  claim every other: List<Int> {
+    if is_a_fit(other, choices, limit) {
+      succeeds and every at, seam in result { seam <= other[at] }
+    }
+  }
+
   var seams = choices.map(choice => min(choice.preferred, choice.other))
   for at in reverse 0..seams.size - 1 {
+    invariant seams.size == choices.size and every i, seam in seams { is_offered(seam, choices[i]) }
+    invariant every i in 0..at { seams[i] == min(choices[i].preferred, choices[i].other) }
+    invariant every i in at + 1..seams.size { seams[i] - seams[i - 1] <= limit.units }
+    invariant every other: List<Int> {
+      if is_a_fit(other, choices, limit) {
+        every i, seam in seams { seam <= other[i] }
+      }
+    }
+
     if seams[at + 1] - seams[at] > limit.units {
       seams[at] = max(choices[at].preferred, choices[at].other)
       if seams[at + 1] - seams[at] > limit.units { fail Problem.no_room_to_move_seams }
@@ -45,14 +183,29 @@ fn leftmost_fit(choices: [Choice], limit: Length) -> List<Int> {
   seams
 }
 
+spec fn seams_of(widths: [Length]) -> [Int] {
+  range_list(0, widths.size + 1).map(at => seam_after(at, widths))
+}
+
 fn seams_around(widths: [Length]) -> List<Int> {
+  proved require joined_width(widths) <= Int.max_value()
+
+  claim result.size == widths.size + 1
+  claim every at, seam in result { seam == seam_after(at, widths) }
+
   var seams: List<Int> = [0]
   for at, width in widths { seams.push(seams[at] + width.units) }
   seams
 }
 
-// No two seams have met or crossed, since one panel fewer couldn't cover the piece.
 fn widths_between(seams: [Int]) -> List<Length> {
+  proved require seams.size >= 1 and seams[0] == 0
+  proved require every at in 1..seams.size { 0 <= seams[at - 1] < seams[at] }
+
+  claim result.size == seams.size - 1
+  claim every at, width in result { width.units == seams[at + 1] - seams[at] }
+  claim every at, seam in seams { seam == seam_after(at, result) }
+
   var widths = List<Length>()
   for at in 1..seams.size { widths.push(Cm.units(seams[at] - seams[at - 1])) }
   widths
