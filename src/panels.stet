@@ -38,16 +38,62 @@ pub fn divide(width: Length, limit: Length) -> Panels {
   Panels { count, groups: [wide_group, narrow_group] }
 }
 
+spec fn is_widest_first(groups: [PanelGroup]) -> Bool {
+  every at, group in groups {
+    every earlier in 0..at { groups[earlier].width > group.width }
+  }
+}
+
+spec fn count_of(width: Length, groups: [PanelGroup]) -> Int {
+  groups.sum(group => if group.width == width { group.count } else { 0 })
+}
+
+// Whether each of these widths, and no other, is listed once with its count, widest first.
+pub spec fn is_a_tally(panels: Panels, widths: [Length]) -> Bool {
+  panels.count == widths.size and is_widest_first(panels.groups) and every width: Length {
+    count_of(width, panels.groups) == widths.count(each => each == width)
+  }
+}
+
 // Groups panels that may each have a different width.
 internal fn tally(widths: [Length]) -> Panels {
   require widths.size >= 1
 
+  claim is_a_tally(result, widths)
+  claim result.groups.sum(group => group.count) == result.count
+  claim result.groups.sum(group => group.count * group.width.units) == joined_width(widths)
+  claim every group in result.groups { widths.has(group.width) }
+
   var groups = List<PanelGroup>()
-  for width in widths { add_panel(edit groups, width) }
+  for at, width in widths {
+    invariant is_widest_first(groups) and groups.sum(group => group.count) == at
+    invariant groups.sum(group => group.count * group.width.units) == joined_width(widths[..at])
+    invariant every group in groups { widths.has(group.width) }
+    invariant every other: Length {
+      count_of(other, groups) == widths[..at].count(each => each == other)
+    }
+
+    add_panel(edit groups, width)
+  }
+
   Panels { count: widths.size, groups }
 }
 
 fn add_panel(edit groups: List<PanelGroup>, width: Length) {
+  proved require is_widest_first(groups) and groups.sum(group => group.count) < Int.max_value()
+
+  claim is_widest_first(groups)
+  claim groups.sum(group => group.count) == (old groups).sum(group => group.count) + 1
+  claim groups.sum(group => group.count * group.width.units)
+    == (old groups).sum(group => group.count * group.width.units) + width.units
+  claim every other: Length {
+    count_of(other, groups) == count_of(other, old groups) + if other == width { 1 } else { 0 }
+  }
+
+  claim every group in groups {
+    group.width == width or any earlier in old groups { earlier.width == group.width }
+  }
+
   at = groups.find_where(group => group.width <= width) else groups.size
   if at < groups.size and groups[at].width == width {
     groups[at].count += 1

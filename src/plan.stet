@@ -28,6 +28,7 @@ pub fn draw(sections: [Section], piece: Piece, widths: [Length]) -> (Threads, Pl
 
   claim succeeds or fails :too_large
   claim if succeeds { is_drawn_from(result.1, result.0, sections, piece, widths) }
+  claim if succeeds { widths_in(result.1) == widths }
 
   total = count_across(piece.width_cm, piece.warp_threads_per_cm)
   spacing = Spacing { width: piece.width_cm, threads: total }

@@ -114,6 +114,7 @@ pub spec fn is_drawn_from(
     and winds_the_threads(plan, threads)
     and plan.thread_length.units == length_of_a_thread(piece)
     and width_across(sections) == piece.width_cm.units
+    and joined_width(widths) == piece.width_cm.units
     and widths.size <= 100
     and follows_the_sections(colors_across(plan.panels), sections, spacing)
     and follows_the_seams(plan.panels, widths, spacing)

@@ -35,24 +35,46 @@ spec fn layout_has_problem(piece: Piece, weaver: Weaver, problem: Problem) -> Bo
     :no_color_change_speed => weaver.color_changes_per_hour is none
       and work_out_warp(piece, weaver.max_panel_width_cm) returns (_, _, winding)
       and plan.changes_in(winding) > 0
+    :no_room_to_move_seams =>
+      layout.whole_stripes and has_no_move(layout, piece, weaver.max_panel_width_cm)
     else => sections.has_problem(layout, piece, problem)
   }
 }
 
+// Whether every choice of edges would make some panel too wide.
+spec fn has_no_move(layout: Layout, piece: Piece, limit: Length) -> Bool {
+  panels.divide(piece.width_cm, limit).widths() returns even and every moved: List<Length> {
+    not seams.is_a_move(moved, even, sections.sections_of(layout, piece), piece, limit)
+  }
+}
+
+// Whether these are the even panels, with their seams moved only if the layout asks for that.
+spec fn has_its_seams(widths: [Length], layout: Layout, piece: Piece, limit: Length) -> Bool {
+  across = sections.sections_of(layout, piece)
+  panels.divide(piece.width_cm, limit).widths() returns even
+    and if layout.whole_stripes {
+      seams.is_a_move(widths, even, across, piece, limit)
+        and seams.is_as_preferred(widths, even, across, piece, limit)
+    } else {
+      widths == even
+    }
+}
+
 // Whether a piece with a layout has the plan that it asks for, and any other piece has none.
-spec fn is_planned(piece: Piece, division: Panels, warp: Threads, winding: Plan?) -> Bool {
+spec fn is_planned(
+  piece: Piece,
+  limit: Length,
+  division: Panels,
+  warp: Threads,
+  winding: Plan?,
+) -> Bool {
   layout = piece.layout else return winding is none
+  drawn = winding else return false
+  widths = plan.widths_in(drawn)
   sections.layout_fits(layout, piece)
-    and winding is some(drawn)
-    and drawn.panels.size == division.count
-    and plan.is_drawn_from(
-      drawn,
-      warp,
-      sections.sections_of(layout, piece),
-      piece,
-      plan.widths_in(drawn),
-    )
-    and (layout.whole_stripes or (division.widths() returns even and plan.widths_in(drawn) == even))
+    and has_its_seams(widths, layout, piece, limit)
+    and panels.is_a_tally(division, widths)
+    and plan.is_drawn_from(drawn, warp, sections.sections_of(layout, piece), piece, widths)
 }
 
 pub fn Quote.new(piece: Piece, weaver: Weaver, collective: Collective) -> Quote fails Problem {
@@ -86,7 +108,7 @@ pub fn Quote.new(piece: Piece, weaver: Weaver, collective: Collective) -> Quote 
   }
 
   claim if succeeds {
-    is_planned(piece, result.panels, result.threads, result.plan)
+    is_planned(piece, weaver.max_panel_width_cm, result.panels, result.threads, result.plan)
   }
 
   claim if succeeds {
