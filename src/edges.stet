@@ -48,6 +48,13 @@ pub spec fn right_edge(seam: Int, sections: [Section], piece: Piece) -> Int {
   right_edge(seam + 1, sections, piece)
 }
 
+pub proof fn an_edge_cuts_no_stripe(seam: Int, sections: [Section], piece: Piece) {
+  require width_across(sections) == piece.width_cm.units
+
+  claim not cuts_a_stripe(left_edge(seam, sections, piece), sections, piece)
+  claim not cuts_a_stripe(right_edge(seam, sections, piece), sections, piece)
+}
+
 // The nearer edge, then the one that's nearer the piece's middle, and then the left one.
 pub spec fn preferred_edge(seam: Int, sections: [Section], piece: Piece) -> Int {
   left = left_edge(seam, sections, piece)

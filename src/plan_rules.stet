@@ -66,6 +66,13 @@ spec fn changes_color_each_time(runs: [Run]) -> Bool {
 
 pub spec fn widths_in(plan: Plan) -> [Length] { plan.panels.map(panel => panel.width) }
 
+pub proof fn each_panel_has_one_width(width: Length, panels: [PanelPlan]) {
+  claim panels.map(panel => panel.width).count(each => each == width)
+    == panels.count(panel => panel.width == width)
+
+  if panels.size > 0 { each_panel_has_one_width(width, panels[..panels.size - 1]) }
+}
+
 // Whether each panel has its width, and runs for just as many threads as have their centers in it.
 pub spec fn follows_the_seams(panels: [PanelPlan], widths: [Length], spacing: Spacing) -> Bool {
   panels.size == widths.size and every at, panel in panels {
@@ -173,6 +180,24 @@ spec fn holder_of(thread: Int, count: Int, sections: [Section], spacing: Spacing
 
   if start_of(count - 1, sections, spacing) <= thread { return count - 1 }
   holder_of(thread, count - 1, sections, spacing)
+}
+
+pub proof fn the_sections_decide_the_colors(
+  colors: [SharedColor],
+  others: [SharedColor],
+  sections: [Section],
+  spacing: Spacing,
+) {
+  require width_across(sections) == spacing.width.units
+  require follows_the_sections(colors, sections, spacing), colors.size == spacing.threads
+  require follows_the_sections(others, sections, spacing), others.size == spacing.threads
+
+  claim colors == others
+
+  all_centers_are_inside(spacing)
+  prove every thread in 0..colors.size { colors[thread] == others[thread] } by {
+    prove colors[thread] == sections[holder_of(thread, sections.size, sections, spacing)].color
+  }
 }
 
 pub proof fn every_color_is_counted(

@@ -1,8 +1,9 @@
 // Puts the parts together. `Quote.new` prices a piece, and the quote's `prices` split each sale.
 
-part layout_promises
+part layout_promises, seam_promises
 
 import ./collective { Collective }
+import ./edges
 import ./labor { Labor }
 import ./panels { Panels }
 import ./piece { Layout, Piece, bands_fit, has_a_band_of, has_a_stripe_of }

@@ -1,0 +1,83 @@
+// What must hold of a layout's seams, from what a member enters to her quote.
+
+part of quote
+
+pub proof fn no_seam_cuts_a_stripe(piece: Piece, weaver: Weaver, collective: Collective, at: Int) {
+  claim if piece.layout is some(layout)
+      and layout.whole_stripes
+      and Quote.new(piece, weaver, collective) returns quote
+      and 0 < at < quote.panels.count {
+    quote.plan is some(winding)
+      and not edges.cuts_a_stripe(
+        seams.seam_after(at, plan.widths_in(winding)),
+        sections.sections_of(layout, piece),
+        piece,
+      )
+  }
+
+  if piece.layout is some(layout)
+      and panels.divide(piece.width_cm, weaver.max_panel_width_cm).widths() returns even
+      and Quote.new(piece, weaver, collective) returns _
+      and 0 < at < even.size {
+    edges.an_edge_cuts_no_stripe(
+      seams.seam_after(at, even),
+      sections.sections_of(layout, piece),
+      piece,
+    )
+  }
+}
+
+// Compares the quotes for one layout, with and without `whole_stripes`.
+pub proof fn moving_seams_never_changes_the_cloth(
+  piece: Piece,
+  weaver: Weaver,
+  collective: Collective,
+  layout: Layout,
+) {
+  require piece.layout == layout
+
+  spec unmoved = Layout { ..layout, whole_stripes: false }
+  spec without = Piece { ..piece, layout: unmoved }
+
+  claim if Quote.new(piece, weaver, collective) returns moved
+      and Quote.new(without, weaver, collective) returns even {
+    moved.plan is some(after)
+      and even.plan is some(before)
+      and plan.colors_across(after.panels) == plan.colors_across(before.panels)
+  }
+
+  claim if Quote.new(piece, weaver, collective) returns moved
+      and Quote.new(without, weaver, collective) returns even {
+    moved.threads == even.threads and moved.yarn == even.yarn
+  }
+
+  if Quote.new(piece, weaver, collective) returns moved
+      and Quote.new(without, weaver, collective) returns even
+      and moved.plan is some(after)
+      and even.plan is some(before) {
+    across = sections.sections_of(layout, piece)
+    prove sections.sections_of(unmoved, without) == across
+    plan.the_sections_decide_the_colors(
+      plan.colors_across(after.panels),
+      plan.colors_across(before.panels),
+      across,
+      Spacing { width: piece.width_cm, threads: moved.threads.total },
+    )
+  }
+}
+
+pub proof fn the_table_and_the_plan_show_the_same_panels(
+  piece: Piece,
+  weaver: Weaver,
+  collective: Collective,
+  width: Length,
+) {
+  claim if Quote.new(piece, weaver, collective) returns quote and quote.plan is some(winding) {
+    quote.panels.groups.sum(group => if group.width == width { group.count } else { 0 })
+      == winding.panels.count(panel => panel.width == width)
+  }
+
+  if Quote.new(piece, weaver, collective) returns quote and quote.plan is some(winding) {
+    plan.each_panel_has_one_width(width, winding.panels)
+  }
+}
