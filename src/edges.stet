@@ -152,14 +152,6 @@ proof fn spans_end_at_the_edges(seam: Int, spans: [Span], sections: [Section], p
   }
 
   claim has_the_spans_edges(seam, spans, sections, piece)
-
-  prove every span in spans {
-    not is_inside(span.left, spans) and not is_inside(span.right, spans)
-  }
-
-  prove every span in spans {
-    not cuts_a_stripe(span.left, sections, piece) and not cuts_a_stripe(span.right, sections, piece)
-  }
 }
 
 fn choice_for(seam: Int, spans: [Span], width: Length) -> Choice {

@@ -39,6 +39,11 @@ pub proof fn every_planned_panel_fits_her_loom(
       and winding.panels.sum(panel => panel.width.units) == piece.width_cm.units
       and every panel in winding.panels { panel.width <= weaver.max_panel_width_cm }
   }
+
+  if Quote.new(piece, weaver, collective) returns quote and quote.plan is some(winding) {
+    prove every width in plan.widths_in(winding) { width <= weaver.max_panel_width_cm }
+    prove every at, panel in winding.panels { panel.width == plan.widths_in(winding)[at] }
+  }
 }
 
 // Each stripe has threads of its own, which begin where those of the section before it end.

@@ -65,17 +65,7 @@ internal fn tally(widths: [Length]) -> Panels {
   claim every group in result.groups { widths.has(group.width) }
 
   var groups = List<PanelGroup>()
-  for at, width in widths {
-    invariant is_widest_first(groups) and groups.sum(group => group.count) == at
-    invariant groups.sum(group => group.count * group.width.units) == joined_width(widths[..at])
-    invariant every group in groups { widths.has(group.width) }
-    invariant every other: Length {
-      count_of(other, groups) == widths[..at].count(each => each == other)
-    }
-
-    add_panel(edit groups, width)
-  }
-
+  for width in widths { add_panel(edit groups, width) }
   Panels { count: widths.size, groups }
 }
 

@@ -55,6 +55,7 @@ pub proof fn moving_seams_never_changes_the_cloth(
       and Quote.new(without, weaver, collective) returns even
       and moved.plan is some(after)
       and even.plan is some(before) {
+    // Each thread has the color of the section that holds its center, wherever the seams are.
     across = sections.sections_of(layout, piece)
     prove sections.sections_of(unmoved, without) == across
     plan.the_sections_decide_the_colors(

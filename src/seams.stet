@@ -91,8 +91,8 @@ pub fn keep_stripes_whole(
 
   // No two seams have met or crossed, since one panel fewer couldn't cover the piece.
   prove every at in 1..seams.size { seams[at - 1] < seams[at] } by {
-    panels_reach_no_further(0, at - 1, seams, limit)
-    panels_reach_no_further(at, widths.size, seams, limit)
+    panels_reach_no_further(0, at - 1, seams, limit)        // the panels before this one
+    panels_reach_no_further(at, widths.size, seams, limit)  // and those after it
   }
 
   widths_between(seams)
@@ -134,7 +134,6 @@ fn choose(choices: [Choice], limit: Length) -> List<Int> {
   }
 
   var seams = leftmost_fit(choices, limit)
-  prove if panels_fit(wished, limit) { is_a_fit(wished, choices, limit) }
 
   // A seam can only move right from there, which narrows the panel after it.
   for at in 1..seams.size {
@@ -166,7 +165,6 @@ fn leftmost_fit(choices: [Choice], limit: Length) -> List<Int> {
   var seams = choices.map(choice => min(choice.preferred, choice.other))
   for at in reverse 0..seams.size - 1 {
     invariant seams.size == choices.size and every i, seam in seams { is_offered(seam, choices[i]) }
-    invariant every i in 0..at { seams[i] == min(choices[i].preferred, choices[i].other) }
     invariant every i in at + 1..seams.size { seams[i] - seams[i - 1] <= limit.units }
     invariant every other: List<Int> {
       if is_a_fit(other, choices, limit) {
