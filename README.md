@@ -38,7 +38,7 @@ are made up.
 | | `warp_take_up_percent` | How much longer a warp thread is than the cloth |
 | | `ground_color`, `weft_color` | The warp where there's no stripe, and the plain weft |
 | | `stripes` (optional) | Each has a `color`, a `width_cm` and a `count` (1) |
-| | `layout` (optional) | In place of `stripes`, to get a [warping plan](#a-warping-plan). It has `mirrored` (false) and `groups`. A group has a `repeat` (1) and `stripes`, each with a `color` and a `width_cm` |
+| | `layout` (optional) | In place of `stripes`, to get a [warping plan](#a-warping-plan). It has `mirrored` (false), [`whole_stripes`](#keeping-stripes-whole) (false) and `groups`. A group has a `repeat` (1) and `stripes`, each with a `color` and a `width_cm` |
 | | `bands` (optional) | Each crosses the whole width, and has a `pattern`, `colors` that share its yarn equally, a `length_cm`, a `count` (1), `strands` in each row (1) and a `coverage_percent` (100) |
 | | `extra_warp_cm` (0), `finishing_minutes` (0) | Fringe on each thread, and time for washing, knotting or a neckline |
 | Weaver | `max_panel_width_cm` | The widest finished panel that she weaves |
@@ -108,6 +108,41 @@ añil has 228 threads, where its part is 230.4. **Equal stripes may differ by a 
 that, make the piece and every stripe a whole number of threads wide, so that each width times
 `warp_threads_per_cm` is a whole number. At 24 threads to the cm, use multiples of 0.25 cm.
 
+## Keeping stripes whole
+Panels are as even as they can be, so a seam may cut a stripe. If her `max_panel_width_cm` is 25, that
+huipil has four panels of 22.50 cm, and two of its seams run down the middle of red stripes. Add
+`"whole_stripes": true` to its layout, beside `"groups"`, and those two move:
+
+    Panels           count
+      24.00 cm wide      2
+      21.00 cm wide      2
+
+That table lists each width once, widest first. The plan still goes from left to right, here with
+panels of 24.00, 21.00, 21.00 and 24.00 cm, and the red stripe is all in the first:
+
+    Panel 1: 24.00 x 153.40 cm  threads
+      white                         101
+      …
+      red                            72
+      total                         576
+
+    Panel 2: 21.00 x 153.40 cm  threads
+      white                          24
+      …
+      total                         504
+
+The cloth and its yarn are the same, and the color changes, her hours and the prices follow the new
+plan. The changes take 0:51 and not 0:54, and the lowest price is 2223.63 and not 2224.56.
+
+- A seam inside a stripe moves to the nearer edge. In a tie it takes the one nearer the piece's
+  middle, and then the left one. A seam in the ground, or already on an edge, stays.
+- Neighboring stripes of one color count as one stripe, and one of the ground's color counts as ground.
+- **No panel is ever wider than her limit.** If the nearer edges would make one too wide, a seam takes
+  its stripe's other edge, and the seams on the left choose first.
+- If no choice of edges fits, the piece is refused, and no panel is added. That's always so if a stripe
+  is wider than her limit, or if a seam has to move and the even panels are all at her limit. She can
+  shift or narrow the stripe, or leave out `whole_stripes`.
+
 ## The library
 In your own project, run `stet add DIR weavers/fairprice`, where DIR is this folder. Then start from
 [examples/runner.stet](examples/runner.stet), which is a whole program, and change its import to
@@ -144,6 +179,11 @@ Proved, for every piece, weaver and collective that `Quote.new` is given:
   of those is one thread at most from its part by width. Every stripe gets a thread, in her order,
   and a mirrored warp's colors read the same from either edge. Wherever two neighboring threads of a
   panel differ in color, she's paid for a change.
+- **Seams.** With `whole_stripes`, no seam cuts a stripe. One that would have is on an edge of that
+  stripe, and the others haven't moved. If every panel fits with each seam on the edge that it
+  prefers, that's where they are. Two quotes that differ only in `whole_stripes` have the same colors
+  in the same order, thread for thread, and the same yarn. With or without it, the quote's panels are
+  its plan's, with each width listed once, widest first.
 - **Yarn.** Each color is bought once. Its meters are what the warp, the weft and the bands take of
   it, with the waste, and its cost is at the collective's price, to the centavo. At least a meter is
   paid for of every color in the weft, a stripe or a band, and of the ground if the stripes leave
@@ -153,9 +193,10 @@ Proved, for every piece, weaver and collective that `Quote.new` is given:
   lowest price before rounding. A refusal names that lowest price, or that largest discount.
 - **Refusals.** A piece is refused if its stripes or bands don't fit, a stripe is narrower than a
   thread, or a pattern or a yarn that it uses has no speed or price. So is a layout that comes with
-  `stripes`, has too many stripes or panels, or has color changes that she has no speed for. A
-  refusal that gives one of those reasons is true: a color that it calls unpriced, say, is in the
-  cloth and has no price. So a ground which the stripes cover needs no price.
+  `stripes`, has too many stripes or panels, or has color changes that she has no speed for, and one
+  with `whole_stripes` where no choice of edges fits her limit. A refusal that gives one of those
+  reasons is true: a color that it calls unpriced, say, is in the cloth and has no price. So a ground
+  which the stripes cover needs no price.
 - **No crashes.** The arithmetic never overflows. Making a quote, splitting a sale and laying
   either out as text can't panic.
 
@@ -167,8 +208,10 @@ Only tested, which is where those proofs stop:
   with extreme speeds, prices and markups all at once.
 - Which colors get the threads that are left over in rounding, and the order in which colors are
   listed. Generated warps are compared with a model that deals the threads out one at a time.
-- That a plan's wider panels are on the left, and the order in which a layout's colors are listed.
-  Generated layouts are compared with a model that places one thread at a time.
+- That a plan's wider panels are on the left before any seam moves, and the order in which a layout's
+  colors are listed. Generated layouts are compared with a model that places one thread at a time.
+- Which seams take their other edge when the preferred edges don't all fit. Generated layouts are
+  compared with a model that tries every choice.
 - That the command reads the files and its options as they're written, passes on the library's
   answer and exits with the right code.
 - That the report and examples/runner.stet print the right figures.
