@@ -159,65 +159,66 @@ In your own project, run `stet add DIR weavers/fairprice`, where DIR is this fol
 - `describe(quote)` and `describe_sale(sale)` lay them out as text.
 
 ## What's proved, and what's tested
-Proved, for every piece, weaver and collective that `Quote.new` is given:
+These are proved of every quote that `Quote.new` makes, and of its refusals. That a sound piece does
+get a quote is only tested, since the proofs let any piece be refused as "too large".
 - **Her pay.** No discount or agreed price leaves the weaver less than her hours at the collective's
   rate. The yarn, the collective's share and her pay add up to exactly what the buyer pays.
-- **Her hours.** Warping, color changes, setting up, weaving, each band, joining and finishing each
-  get the time that they take at her stated speeds, rounded up to a whole minute, and no more.
+- **Her hours.** Warping, setting up, weaving, each band, joining and finishing each get the time that
+  they take at her stated speeds, rounded up to a whole minute, and no more. So do color changes, but
+  only with a layout: a piece with `stripes` gets no time for them.
 - **A long warp.** If she gives `timed_warp_cm`, her warping time is enough to wind the whole length
-  of every thread at the pace that she measured. Of two quotes that differ only in whether she gives
-  it, the one with it never has fewer hours or a lower wage, and every task but warping takes the
-  same time in both.
+  of every thread at the pace that she measured. Giving it never lowers her hours or her wage, and
+  changes no task's time but warping.
 - **Panels.** None is wider than her limit, they add up to the piece's width, and fewer wouldn't do.
 - **Threads.** The counts are whole numbers, and those by color add up to the total. Each color of
-  the warp is listed once. Without a layout, it's less than one thread from its exact part by width,
-  and has at least one thread for each of its stripes.
-- **The plan** is the warp that's priced: its runs add up to the total, and each color's to the count
-  that its yarn is bought for. Its panels fit her loom and add up to the piece's width. No run is
-  empty, or has the color of the one before it in its panel.
-- **A layout.** Each thread is in the stripe or ground, and the panel, that holds its center, and each
-  of those is one thread at most from its part by width. Every stripe gets a thread, in her order,
-  and a mirrored warp's colors read the same from either edge. Wherever two neighboring threads of a
-  panel differ in color, she's paid for a change.
-- **Seams.** With `whole_stripes`, no seam cuts a stripe. One that would have is on an edge of that
-  stripe, and the others haven't moved. If every panel fits with each seam on the edge that it
-  prefers, that's where they are. Two quotes that differ only in `whole_stripes` have the same colors
-  in the same order, thread for thread, and the same yarn. With or without it, the quote's panels are
-  its plan's, with each width listed once, widest first.
+  the warp is listed once. Without a layout, each color is less than one thread from its exact part
+  by width, and has at least one thread for each of its stripes.
+- **The plan** is the warp that's priced: its runs add up to the total, and each color's runs add up
+  to the count that its yarn is bought for. No run is empty, or has the color of the one before it in
+  its panel. The quote lists the same panels as the plan, with each width once, widest first.
+- **A layout.** Each thread goes to the stripe or ground, and the panel, that holds its center. Each
+  stripe, each panel and the ground is at most one thread from its part by width. Every stripe gets a
+  thread, in her order, and a mirrored warp's colors read the same from either edge. Wherever two
+  neighboring threads of a panel differ in color, she's paid for a change.
+- **Seams.** With `whole_stripes`, no seam cuts a stripe as she entered it. But if the ground between
+  two stripes of one color is too narrow to get a thread, they look like one stripe in the cloth, and
+  a seam may still run between them.
+- **Moving seams.** A seam that would have cut a stripe moves to an edge of it, and the others stay.
+  Each takes the [nearer edge](#keeping-stripes-whole), if all the panels then fit. Moving them
+  changes neither the yarn nor the color of any thread.
 - **Yarn.** Each color is bought once. Its meters are what the warp, the weft and the bands take of
-  it, with the waste, and its cost is at the collective's price, to the centavo. At least a meter is
-  paid for of every color in the weft, a stripe or a band, and of the ground if the stripes leave
-  room for one thread of it.
+  it, with the waste, and its cost is at the collective's price. Both are rounded up, to a meter and a
+  centavo. Every color in the weft, a stripe or a band gets at least a meter, and so does the ground
+  if the stripes leave room for one thread of it.
 - **Prices.** The markups are the collective's, to the centavo. A price is refused only if it would
   underpay her. Every discount up to the largest is given, and a larger one would go below the
   lowest price before rounding. A refusal names that lowest price, or that largest discount.
 - **Refusals.** A piece is refused if its stripes or bands don't fit, a stripe is narrower than a
-  thread, or a pattern or a yarn that it uses has no speed or price. So is a layout that comes with
-  `stripes`, has too many stripes or panels, or has color changes that she has no speed for, and one
-  with `whole_stripes` where no choice of edges fits her limit. A refusal that gives one of those
-  reasons is true: a color that it calls unpriced, say, is in the cloth and has no price. So a ground
-  which the stripes cover needs no price.
+  thread, or a pattern or a yarn that it uses has no speed or price. A layout is also refused if it
+  comes with `stripes`, has too many stripes or panels, has color changes that she has no speed for,
+  or asks for `whole_stripes` when no choice of edges fits her limit. If a refusal gives one of those
+  reasons, that reason is true. So a ground that the stripes cover is never called unpriced.
 - **No crashes.** The arithmetic never overflows. Making a quote, splitting a sale and laying
   either out as text can't panic.
-
-The command is also proved to work out its sale at the price that its options ask for.
+- **The command.** If it works out a sale, that's at the price that its options ask for.
 
 Only tested, which is where those proofs stop:
-- That "the numbers are too large" is only said of absurd pieces. Generated pieces of up to 4 m are
-  priced just as a separate, plain model prices them, and one of 10 m by 100 m is priced too, even
-  with extreme speeds, prices and markups all at once.
+- That "the numbers are too large" is only said of absurd pieces. Generated pieces of up to 4 m,
+  without a layout, are priced just as a separate, plain model prices them. One of 10 m by 100 m is
+  priced too, with extreme speeds, prices and markups all at once, and so is the largest layout.
 - Which colors get the threads that are left over in rounding, and the order in which colors are
   listed. Generated warps are compared with a model that deals the threads out one at a time.
 - That a plan's wider panels are on the left before any seam moves, and the order in which a layout's
   colors are listed. Generated layouts are compared with a model that places one thread at a time.
-- Which seams take their other edge when the preferred edges don't all fit. Generated layouts are
+- Which seams take their other edge when the nearer edges don't all fit. Generated layouts are
   compared with a model that tries every choice.
 - That the command reads the files and its options as they're written, passes on the library's
   answer and exits with the right code.
-- That the report and examples/runner.stet print the right figures.
+- That the report, the text of a refusal and examples/runner.stet print the right words and figures.
 
-Checked at run time: the range of each number, and that a group has a stripe, as they're read from a
-file or as a caller passes them.
+Checked at run time: that each number is in its range, a group has a stripe and a band has a color.
+The command refuses a bad value with exit 2. A program that passes one to the library, such as a
+discount of 101%, panics at that line and gets no `Problem`, so check what people enter first.
 
 Nothing here can check that the speeds and prices which were entered are true, or that the formulas
 for yarn and time match a real loom.
