@@ -282,17 +282,21 @@ test "a stripe that a seam cuts is wound in both panels" with scenarios {
   })
 }
 
-fn price_cloth(width: Str, layout: Str) -> CommandResult {
+fn price_cloth_with(width: Str, field: Str) -> CommandResult {
   write_file(
     "piece",
     """
       \{
         "width_cm": {width}, "length_cm": 100, "warp_threads_per_cm": 10, "weft_rows_per_cm": 5,
-        "warp_take_up_percent": 10, "ground_color": "white", "weft_color": "white", "layout": {layout}
+        "warp_take_up_percent": 10, "ground_color": "white", "weft_color": "white", {field}
       }
       """,
   )
   price()
+}
+
+fn price_cloth(width: Str, layout: Str) -> CommandResult {
+  price_cloth_with(width, "\"layout\": {layout}")
 }
 
 const borders = """
@@ -338,9 +342,13 @@ test "a ground that gets no thread is listed, and takes no color change" with sc
   })
 }
 
+fn leave_out_her_change_speed() {
+  write_file("weaver", her_speeds.replace(",\n  \"color_changes_per_hour\": 40", ""))
+}
+
 test "she needs a speed for color changes only if the plan has some" with scenarios {
   with_examples(() => {
-    write_file("weaver", her_speeds.replace(",\n  \"color_changes_per_hour\": 40", ""))
+    leave_out_her_change_speed()
     plain = price_cloth("100", `{ "groups": [] }`)
     expect tables(plain, "Panel")
       == ["white 333, total 333", "white 334, total 334", "white 333, total 333"]
@@ -361,6 +369,36 @@ test "she needs a speed for color changes only if the plan has some" with scenar
     write_file("piece", laid_out_huipil)
     expect price()
       == refusal(2, `the layout has color changes, and the weaver has no "color_changes_per_hour"`)
+  })
+}
+
+test "a huipil with stripes pays her the same wage as with a layout" with scenarios {
+  with_examples(() => {
+    quote = price()
+    expect has_row(quote, "color changes 0:54")
+    expect has_row(quote, "total 100:21 1655.78")
+    expect has_row(quote, "lowest 1955.60 65.15 234.67 1655.78")
+    expect has_row(quote, "wholesale 2248.94 65.15 269.87 1913.92")
+    expect has_row(quote, "retail 3598.31 65.15 431.79 3101.37")
+
+    leave_out_her_change_speed()
+    expect price()
+      == refusal(2, `the piece has color changes, and the weaver has no "color_changes_per_hour"`)
+  })
+}
+
+test "each stripe is two color changes, unless it's the ground's color" with scenarios {
+  with_examples(() => {
+    red = `{ "color": "red", "width_cm": 0.2, "count": 50 }`
+    white = `{ "color": "white", "width_cm": 1, "count": 3 }`
+    both = price_cloth_with("30", "\"stripes\": [{red}, {white}]")
+    expect has_row(both, "color changes 2:30")
+    expect lowest_price(both) == "185.05"
+
+    leave_out_her_change_speed()
+    plain = price_cloth_with("30", "\"stripes\": [{white}]")
+    expect not plain.stdout.contains("color changes")
+    expect lowest_price(plain) == "137.72"
   })
 }
 
@@ -520,7 +558,7 @@ test "a seam between two stripes moves only if they're one color" with scenarios
 
 test "she needs no speed for a color change that a moved seam takes away" with scenarios {
   with_examples(() => {
-    write_file("weaver", her_speeds.replace(",\n  \"color_changes_per_hour\": 40", ""))
+    leave_out_her_change_speed()
     quote = price_whole("60", [("red", "31")])
     expect tables(quote, "Panel") == ["red 310, total 310", "white 290, total 290"]
     expect not quote.stdout.contains("color changes")
