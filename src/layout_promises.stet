@@ -101,24 +101,3 @@ pub proof fn a_mirrored_warp_reads_the_same(piece: Piece, weaver: Weaver, collec
     }
   }
 }
-
-// Wherever two neighboring threads of a panel differ, she has the time to cut and tie.
-pub proof fn every_color_change_is_paid_for(piece: Piece, weaver: Weaver, collective: Collective) {
-  claim if Quote.new(piece, weaver, collective) returns quote and quote.plan is some(winding) {
-    changes = winding.panels.sum(panel => plan.changes_along(plan.colors_of(panel.runs)))
-    changes == 0
-      or (weaver.color_changes_per_hour is some(speed)
-        and quote.labor.color_changes * speed.units >= changes * 100 * 60)
-  }
-
-  if Quote.new(piece, weaver, collective) returns quote and quote.plan is some(winding) {
-    prove every panel in winding.panels {
-      plan.changes_along(plan.colors_of(panel.runs)) == max(panel.runs.size - 1, 0)
-    } by {
-      plan.each_later_run_is_a_change(panel.runs)
-    }
-
-    prove winding.panels.sum(panel => plan.changes_along(plan.colors_of(panel.runs)))
-      == plan.changes_in(quote.plan)
-  }
-}

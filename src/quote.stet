@@ -6,7 +6,7 @@ import ./collective { Collective }
 import ./edges
 import ./labor { Labor }
 import ./panels { Panels }
-import ./piece { Layout, Piece, bands_fit, has_a_band_of, has_a_stripe_of }
+import ./piece { Layout, Piece, bands_fit, changes_at_stripes, has_a_band_of, has_a_stripe_of }
 import ./plan { Plan }
 import ./prices { Channel, Prices, Sale }
 import ./problem { Problem }
@@ -238,6 +238,43 @@ pub proof fn a_timed_warp_only_adds_warping(piece: Piece, weaver: Weaver, collec
       timed.threads.total,
       plan.changes_in(timed.plan),
     )
+  }
+}
+
+// However she enters her stripes, she has the time to cut and tie. In a plan, that's wherever two
+// neighboring threads of a panel differ.
+pub proof fn every_color_change_is_paid_for(piece: Piece, weaver: Weaver, collective: Collective) {
+  claim if Quote.new(piece, weaver, collective) returns quote {
+    changes = if quote.plan is some(winding) {
+      winding.panels.sum(panel => plan.changes_along(plan.colors_of(panel.runs)))
+    } else {
+      changes_at_stripes(piece)
+    }
+
+    changes == 0
+      or (weaver.color_changes_per_hour is some(speed)
+        and quote.labor.color_changes * speed.units >= changes * 100 * 60)
+  }
+
+  if Quote.new(piece, weaver, collective) returns quote and quote.plan is some(winding) {
+    prove every panel in winding.panels {
+      plan.changes_along(plan.colors_of(panel.runs)) == max(panel.runs.size - 1, 0)
+    } by {
+      plan.each_later_run_is_a_change(panel.runs)
+    }
+
+    prove winding.panels.sum(panel => plan.changes_along(plan.colors_of(panel.runs)))
+      == plan.changes_in(quote.plan)
+  }
+}
+
+// Only a plan can show that the colors change at seams alone. So without one, however the changes
+// are counted, a warp of two colors is never wound with no time for them.
+pub proof fn a_second_color_takes_time(piece: Piece, weaver: Weaver, collective: Collective) {
+  claim if Quote.new(piece, weaver, collective) returns quote
+      and quote.plan is none
+      and quote.threads.by_color.size >= 2 {
+    quote.labor.color_changes >= 1
   }
 }
 
