@@ -24,7 +24,7 @@
     add up to the count that its yarn is bought for.
 11. Every stripe of a layout gets a thread, in the order that she gave, and a mirrored warp's colors
     read the same from either edge.
-12. She's paid for every color change in the plan.
+12. She's paid for the color changes of every piece that's priced, whether it has `stripes` or a layout.
 13. In a quote with `whole_stripes`, no seam cuts a stripe.
 14. Moving seams never changes the cloth: the warp has the same colors in the same order, and takes
     the same yarn.
@@ -57,10 +57,12 @@
 - A panel that gets no thread is still priced, and has no runs and no color changes.
 - A layout's stripe takes no `count`.
 - A run is all the neighboring threads of one color in a panel, and is never empty. Each run after a
-  panel's first is a color change. They're timed together, and rounded up to a minute once.
+  panel's first is a color change.
+- A piece's color changes are timed together, and rounded up to a minute once. If it has any and she
+  has no `color_changes_per_hour`, it's refused.
 - A layout is refused if the piece also has a stripe in `stripes` (an empty list is fine), if a group
-  has no stripes, if it has more than 10,000 stripes once repeated and mirrored, if it takes more than
-  100 panels, or if its plan has a color change and she has no `color_changes_per_hour`.
+  has no stripes, if it has more than 10,000 stripes once repeated and mirrored, or if it takes more
+  than 100 panels.
 - A ground that's narrower than a thread is accepted, and may get 0 threads. It's still listed, and
   still needs a price. If the stripes leave no ground, it needs none.
 - A piece is refused if its stripes are wider than it is, if its bands are longer than it is, or if

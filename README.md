@@ -16,9 +16,9 @@ Build it with `stet build src/fairprice/main.stet -o tmp/fairprice`, and then:
 It prints the panels, the threads and yarn by color, the hours for each task, and then:
 
     Prices         price   yarn  collective   weaver
-      lowest     1938.72  65.15      232.64  1640.93
-      wholesale  2229.53  65.15      267.54  1896.84
-      retail     3567.25  65.15      428.07  3074.03
+      lowest     1955.60  65.15      234.67  1655.78
+      wholesale  2248.94  65.15      269.87  1913.92
+      retail     3598.31  65.15      431.79  3101.37
 
     Largest discount
       wholesale       13.04%
@@ -44,7 +44,7 @@ are made up.
 | Weaver | `max_panel_width_cm` | The widest finished panel that she weaves |
 | | `warp_threads_per_hour`, `setup_minutes_per_panel`, `rows_per_hour`, `seam_cm_per_hour` | Her pace at warping, setting up the loom, plain weave and joining |
 | | `timed_warp_cm` (optional) | The length of one thread of the warp on which she measured `warp_threads_per_hour`. If a piece's threads are longer, with their take-up and extra warp, warping takes longer in proportion. If they aren't, or this is left out, it's timed by the thread alone |
-| | `color_changes_per_hour` (optional) | Her pace at cutting and tying as she winds. It's needed if a layout's plan has a color change, and `timed_warp_cm` doesn't affect it |
+| | `color_changes_per_hour` (optional) | Her pace at cutting and tying as she winds. It's needed if the piece has a [color change](#color-changes), and `timed_warp_cm` doesn't affect it |
 | | `pattern_cm2_per_hour` (optional) | By pattern, the area that she fills in an hour. This time is added to the plain weave's |
 | Collective | `hourly_rate`, `share_percent` | Her rate, and its share of what the buyer pays |
 | | `wholesale_markup_percent`, `retail_markup_percent` | On the lowest price, and on the wholesale price |
@@ -57,6 +57,14 @@ As you fill them in:
   at 0 comes out of the weaver's pay.
 - The names of colors and patterns are matched exactly. If a name is refused though it looks right,
   copy it from one file to the other, since a letter such as ñ can be stored in two ways.
+
+## Color changes
+She's paid for cutting and tying wherever the warp changes color. `stripes` give no order, so every
+stripe, with its `count`, is two color changes, unless it's the ground's color. The huipil's 18 stripes
+make 36, which take 0:54.
+
+**That can count too many,** as when a stripe is at the edge of a panel or beside another stripe. A
+layout gives the exact number.
 
 ## A warping plan
 A piece that gives a `layout` in place of `stripes` gets a plan for winding each panel.
@@ -100,7 +108,7 @@ panel's width and its threads' length, and lists the runs of color from left to 
       total                         720
 
 Each run after a panel's first is a color change, and she's paid for it. These 36 take 0:54, and the
-lowest price is 1955.51. A piece with `stripes` has no plan, so it pays for no color changes.
+lowest price is 1955.51.
 
 Each thread goes to the stripe and the panel that hold its center. So each stripe and each panel is
 one thread at most from its part by width, but a color with many stripes can be further off: here
@@ -164,8 +172,8 @@ get a quote is only tested, since the proofs let any piece be refused as "too la
 - **Her pay.** No discount or agreed price leaves the weaver less than her hours at the collective's
   rate. The yarn, the collective's share and her pay add up to exactly what the buyer pays.
 - **Her hours.** Warping, setting up, weaving, each band, joining and finishing each get the time that
-  they take at her stated speeds, rounded up to a whole minute, and no more. So do color changes, but
-  only with a layout: a piece with `stripes` gets no time for them.
+  they take at her stated speeds, rounded up to a whole minute, and no more. So do color changes:
+  those in the plan, or with `stripes`, two for each stripe that isn't the ground's color.
 - **A long warp.** If she gives `timed_warp_cm`, her warping time is enough to wind the whole length
   of every thread at the pace that she measured. Giving it never lowers her hours or her wage, and
   changes no task's time but warping.
@@ -194,8 +202,8 @@ get a quote is only tested, since the proofs let any piece be refused as "too la
   underpay her. Every discount up to the largest is given, and a larger one would go below the
   lowest price before rounding. A refusal names that lowest price, or that largest discount.
 - **Refusals.** A piece is refused if its stripes or bands don't fit, a stripe is narrower than a
-  thread, or a pattern or a yarn that it uses has no speed or price. A layout is also refused if it
-  comes with `stripes`, has too many stripes or panels, has color changes that she has no speed for,
+  thread, a pattern or a yarn that it uses has no speed or price, or it has color changes that she has
+  no speed for. A layout is also refused if it comes with `stripes`, has too many stripes or panels,
   or asks for `whole_stripes` when no choice of edges fits her limit. If a refusal gives one of those
   reasons, that reason is true. So a ground that the stripes cover is never called unpriced.
 - **No crashes.** The arithmetic never overflows. Making a quote, splitting a sale and laying

@@ -21,6 +21,7 @@ fn main() {
     setup_minutes_per_panel: 120,
     rows_per_hour: 110,
     seam_cm_per_hour: 45,
+    color_changes_per_hour: 40,
     pattern_cm2_per_hour: Map.of_pairs([("birds", 30)]),
   }
 

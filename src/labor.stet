@@ -108,8 +108,10 @@ pub fn estimate(
   weaver: Weaver,
   panels: Panels,
   thread_count: Count,
-  change_count: Size,
+  change_count: Int,
 ) -> Labor {
+  require change_count >= 0
+
   claim if succeeds {
     bands_fit(piece)
       and covers_the_work(result, piece, weaver, panels.count, thread_count, change_count)
@@ -152,7 +154,9 @@ fn time_warp(piece: Piece, weaver: Weaver, thread_count: Count) -> Minutes {
   minutes_for(thread_count, 1, speed)
 }
 
-fn time_color_changes(weaver: Weaver, change_count: Size) -> Minutes {
+fn time_color_changes(weaver: Weaver, change_count: Int) -> Minutes {
+  require change_count >= 0
+
   claim if succeeds { is_just_enough_for_changes(result, weaver, change_count) }
 
   if change_count == 0 { return 0 }

@@ -42,9 +42,8 @@ pub fn draw(sections: [Section], piece: Piece, widths: [Length]) -> (Threads, Pl
 }
 
 // Each run after a panel's first is a change.
-pub spec fn changes_in(plan: Plan?) -> Int {
-  panels = plan?.panels else return 0
-  panels.sum(panel => if panel.runs.size == 0 { 0 } else { panel.runs[1..].size })
+pub spec fn changes_in(plan: Plan) -> Int {
+  plan.panels.sum(panel => if panel.runs.size == 0 { 0 } else { panel.runs[1..].size })
 }
 
 pub fn Plan.color_changes(self) -> Int {

@@ -29,7 +29,7 @@ pub Problem is Shown {
         "the layout has more than {max_layout_stripes.with_commas()} stripes in all"
       :too_many_panels => "the layout takes more than {max_layout_panels} panels"
       :no_color_change_speed =>
-        "the layout has color changes, and the weaver has no \"color_changes_per_hour\""
+        "the piece has color changes, and the weaver has no \"color_changes_per_hour\""
       :no_room_to_move_seams =>
         "moving the seams for \"whole_stripes\" would make a panel wider than the weaver's limit"
     }

@@ -6,7 +6,9 @@ import ./collective { Collective }
 import ./edges
 import ./labor { Labor }
 import ./panels { Panels }
-import ./piece { Layout, Piece, bands_fit, changes_at_stripes, has_a_band_of, has_a_stripe_of }
+import ./piece {
+  Layout, Piece, bands_fit, changes_at_stripes, has_a_band_of, has_a_stripe_of, length_of_a_thread,
+}
 import ./plan { Plan }
 import ./prices { Channel, Prices, Sale }
 import ./problem { Problem }
@@ -28,14 +30,21 @@ pub type Quote {
   pub readonly prices: Prices,
 }
 
+spec fn changes_in(piece: Piece, winding: Plan?) -> Int {
+  if winding is some(drawn) { plan.changes_in(drawn) } else { changes_at_stripes(piece) }
+}
+
+spec fn lacks_a_change_speed(piece: Piece, weaver: Weaver) -> Bool {
+  weaver.color_changes_per_hour is none
+    and work_out_warp(piece, weaver.max_panel_width_cm) returns (_, _, winding)
+    and changes_in(piece, winding) > 0
+}
+
 // Whether the piece has a layout, and that really has this problem.
 spec fn layout_has_problem(piece: Piece, weaver: Weaver, problem: Problem) -> Bool {
   layout = piece.layout else return false
   match problem {
     :too_many_panels => piece.width_cm.units > 100 * weaver.max_panel_width_cm.units
-    :no_color_change_speed => weaver.color_changes_per_hour is none
-      and work_out_warp(piece, weaver.max_panel_width_cm) returns (_, _, winding)
-      and plan.changes_in(winding) > 0
     :no_room_to_move_seams =>
       layout.whole_stripes and has_no_move(layout, piece, weaver.max_panel_width_cm)
     else => sections.has_problem(layout, piece, problem)
@@ -88,6 +97,7 @@ pub fn Quote.new(piece: Piece, weaver: Weaver, collective: Collective) -> Quote 
       or yarn.has_problem(piece, collective, problem)
       or labor.has_problem(piece, weaver, problem)
       or layout_has_problem(piece, weaver, problem)
+      or (problem is :no_color_change_speed and lacks_a_change_speed(piece, weaver))
   }
 
   claim if succeeds { threads.stripes_fit(piece) and bands_fit(piece) }
@@ -119,7 +129,7 @@ pub fn Quote.new(piece: Piece, weaver: Weaver, collective: Collective) -> Quote 
       weaver,
       result.panels.count,
       result.threads.total,
-      plan.changes_in(result.plan),
+      changes_in(piece, result.plan),
     ) and result.minutes == labor.minutes_in(result.labor)
   }
 
@@ -133,7 +143,7 @@ pub fn Quote.new(piece: Piece, weaver: Weaver, collective: Collective) -> Quote 
   }
 
   (division, warp, winding) = work_out_warp(piece, weaver.max_panel_width_cm)
-  change_count = winding?.color_changes() else 0
+  change_count = winding?.color_changes() else piece.stripe_changes()
   materials = yarn.estimate(piece, warp, collective)
   work = labor.estimate(piece, weaver, division, warp.total, change_count)
   minutes = work.total()
@@ -212,6 +222,12 @@ pub proof fn the_whole_warp_is_paid_for(piece: Piece, weaver: Weaver, collective
     quote.labor.warping * weaver.warp_threads_per_hour.units * timed.units * 100
       >= quote.threads.total * thread * 60
   }
+
+  if weaver.timed_warp_cm is some(timed) and Quote.new(piece, weaver, collective) returns quote {
+    wound = quote.threads.total * length_of_a_thread(piece)
+    prove quote.labor.warping * weaver.warp_threads_per_hour.units * timed.units >= wound * 100 * 60
+    prove wound * 10_000 >= quote.threads.total * thread
+  }
 }
 
 // Saying what she timed herself on can only add to her hours, and only by warping.
@@ -236,7 +252,7 @@ pub proof fn a_timed_warp_only_adds_warping(piece: Piece, weaver: Weaver, collec
       weaver,
       timed.panels.count,
       timed.threads.total,
-      plan.changes_in(timed.plan),
+      changes_in(piece, timed.plan),
     )
   }
 }
@@ -264,7 +280,7 @@ pub proof fn every_color_change_is_paid_for(piece: Piece, weaver: Weaver, collec
     }
 
     prove winding.panels.sum(panel => plan.changes_along(plan.colors_of(panel.runs)))
-      == plan.changes_in(quote.plan)
+      == plan.changes_in(winding)
   }
 }
 
@@ -275,6 +291,14 @@ pub proof fn a_second_color_takes_time(piece: Piece, weaver: Weaver, collective:
       and quote.plan is none
       and quote.threads.by_color.size >= 2 {
     quote.labor.color_changes >= 1
+  }
+
+  if Quote.new(piece, weaver, collective) returns quote
+      and quote.plan is none
+      and quote.threads.by_color is [first, second, ..] {
+    accent = if first.color == piece.ground_color { second.color } else { first.color }
+    prove accent != piece.ground_color and has_a_stripe_of(accent, piece)
+    prove changes_at_stripes(piece) >= 1
   }
 }
 

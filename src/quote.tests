@@ -79,6 +79,7 @@ test "a piece isn't too large even if every figure is far beyond a real one, all
     setup_minutes_per_panel: 10_000,
     rows_per_hour: speed,
     seam_cm_per_hour: speed,
+    color_changes_per_hour: speed,
     pattern_cm2_per_hour: Map.of_pairs([("birds", speed)]),
   }
 
@@ -96,6 +97,19 @@ test "a piece isn't too large even if every figure is far beyond a real one, all
   expect quote.yarn.cost == 4_620_000_000_000  // 231,000 km, and as much again of waste
   expect quote.prices.largest_discount(:retail) == 99
   expect quote.prices.sell(:retail, 99).weaver == quote.prices.wage
+}
+
+test "color changes that are too many to count are refused" {
+  stripe = Stripe { color: "red", width_cm: 0.01, count: Int.max_value() }
+  piece = Piece {
+    ..plain_cloth(),
+    width_cm: Cm.units(Int.max_value()),
+    warp_threads_per_cm: 100,
+    stripes: [stripe],
+  }
+
+  weaver = Weaver { ..sample_weaver(), color_changes_per_hour: 40 }
+  expect Quote.new(piece, weaver, sample_collective()) fails :too_large
 }
 
 test "any inputs at all get a quote or a refusal" (
@@ -156,6 +170,7 @@ data Job {
   motifs: List<Motif>,
   warping: Pace,
   timed: Wide?,
+  changing: Pace,
   weaving: Pace,
   brocading: Pace,
   joining: Pace,
@@ -200,6 +215,7 @@ fn Job.quote(self) -> Quote {
     setup_minutes_per_panel: 70,
     rows_per_hour: PerHour.units(@weaving),
     seam_cm_per_hour: PerHour.units(@joining),
+    color_changes_per_hour: PerHour.units(@changing),
     pattern_cm2_per_hour: Map.of_pairs([("birds", PerHour.units(@brocading))]),
   }
 
@@ -236,6 +252,8 @@ fn Job.warping_minutes(self) -> Int {
 
 fn Job.minutes(self, panel_count: Int) -> Int {
   var minutes = 25 + @warping_minutes()
+  stripe_count = @streaks.filter(streak => streak.dye != @ground).sum(streak => streak.count)
+  minutes += up(2 * stripe_count * 6000, @changing)
   minutes += panel_count * 70
   minutes += up(panel_count * up(@length * @rows, 10_000) * 6000, @weaving)
   minutes += up((panel_count - 1) * @length * 60, @joining)

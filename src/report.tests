@@ -15,7 +15,7 @@ test "a report shows the plan, the costs and who gets what" {
     finishing_minutes: 6,
   }
 
-  expect report_for(piece) == """
+  expect report_for(piece, Weaver { ..sample_weaver(), color_changes_per_hour: 40 }) == """
     Panels           count
       40.00 cm wide      2
 
@@ -32,17 +32,18 @@ test "a report shows the plan, the costs and who gets what" {
 
     Work              hours    wage
       warping          2:00
+      color changes    0:03
       loom setup       3:00
       plain weave     12:00
       pattern: birds  20:00
       joining          2:00
       finishing        0:06
-      total           39:06  782.00
+      total           39:09  783.00
 
     Prices         price   yarn  collective   weaver
-      lowest     1011.88  27.51      202.37   782.00
-      wholesale  1264.85  27.51      252.97   984.37
-      retail     2529.70  27.51      505.94  1996.25
+      lowest     1013.13  27.51      202.62   783.00
+      wholesale  1266.42  27.51      253.28   985.63
+      retail     2532.84  27.51      506.56  1998.77
 
     Largest discount
       wholesale       20.00%
@@ -119,6 +120,7 @@ test "a sale shows who gets what" {
 
 fn report_with_names(color: Str, pattern: Str) -> Text {
   var weaver = sample_weaver(), collective = sample_collective()
+  weaver.color_changes_per_hour = 40
   weaver.pattern_cm2_per_hour[pattern] = 40
   collective.yarns[color] = YarnPrice { meters: 1000, price: 20 }
   piece = Piece {

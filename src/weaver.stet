@@ -10,7 +10,7 @@ pub data Weaver is Json {
   setup_minutes_per_panel: Minutes,  // lashing on the warp and tying the heddle
   rows_per_hour: Speed,              // plain weave, across one panel
   seam_cm_per_hour: Speed,
-  color_changes_per_hour: Speed? = none,  // cutting and tying as she winds a layout's warp
+  color_changes_per_hour: Speed? = none,  // cutting and tying as she winds the warp
   // By pattern: the square centimeters that she fills in an hour, on top of the plain weave.
   pattern_cm2_per_hour: Map<Text, Speed> = Map(),
 }

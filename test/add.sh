@@ -28,4 +28,4 @@ fn main() {
 }
 END
 
-[ "$(stet run)" = "She gets 2446.20 of 2853.80." ]
+[ "$(stet run)" = "She gets 2468.07 of 2878.65." ]

@@ -32,13 +32,13 @@ fn refusal(exit_code: u8, message: Str) -> CommandResult {
 test "a sale that's asked for is printed after the quote" with scenarios {
   with_examples(() => {
     quote = price().stdout
-    expect quote.contains("  lowest     1938.72  65.15      232.64  1640.93\n")
+    expect quote.contains("  lowest     1955.60  65.15      234.67  1655.78\n")
 
     heading = "{quote}\nSale        price   yarn  collective   weaver\n"
     expect price("--discount 20")
-      == CommandResult { stdout: "{heading}  agreed  2853.80  65.15      342.45  2446.20\n" }
+      == CommandResult { stdout: "{heading}  agreed  2878.65  65.15      345.43  2468.07\n" }
     expect price("--discount 13.04 --wholesale")
-      == CommandResult { stdout: "{heading}  agreed  1938.80  65.15      232.65  1641.00\n" }
+      == CommandResult { stdout: "{heading}  agreed  1955.68  65.15      234.68  1655.85\n" }
     expect price("--offer 2000")
       == CommandResult { stdout: "{heading}  agreed  2000.00  65.15      240.00  1694.85\n" }
   })
@@ -50,7 +50,7 @@ test "a sale that would underpay her exits with 1, and says what's possible" wit
     expect price("--discount 45.66") == refusal(1, "{cut}: the largest discount is 45.65%")
     expect price("--discount 13.05 --wholesale")
       == refusal(1, "{cut}: the largest discount is 13.04%")
-    expect price("--offer 1938.71") == refusal(1, "{cut}: the lowest price is 1938.72")
+    expect price("--offer 1955.59") == refusal(1, "{cut}: the lowest price is 1955.60")
   })
 }
 
@@ -136,15 +136,15 @@ test "a longer warp than she timed raises her wage and the prices, but not the y
   with_examples(() => {
     barely = price_timed_on("153.39")
     expect has_row(barely, "warping 3:37")
-    expect has_row(barely, "total 99:28 1641.20")
-    expect has_row(barely, "lowest 1939.03 65.15 232.68 1641.20")
+    expect has_row(barely, "total 100:22 1656.05")
+    expect has_row(barely, "lowest 1955.90 65.15 234.70 1656.05")
 
     longer = price_timed_on("100")
     expect has_row(longer, "warping 5:32")
-    expect has_row(longer, "total 101:23 1672.83")
-    expect has_row(longer, "lowest 1974.97 65.15 236.99 1672.83")
-    expect has_row(longer, "wholesale 2271.22 65.15 272.54 1933.53")
-    expect has_row(longer, "retail 3633.96 65.15 436.07 3132.74")
+    expect has_row(longer, "total 102:17 1687.68")
+    expect has_row(longer, "lowest 1991.85 65.15 239.02 1687.68")
+    expect has_row(longer, "wholesale 2290.63 65.15 274.87 1950.61")
+    expect has_row(longer, "retail 3665.01 65.15 439.80 3160.06")
   })
 }
 
@@ -193,7 +193,7 @@ test "a timed warp that isn't a length is refused by name" with scenarios {
   })
 }
 
-test "a piece without a layout has no plan and no color changes" with scenarios {
+test "a piece without a layout has no plan" with scenarios {
   with_examples(() => {
     expect price().stdout == """
       Panels           count
@@ -212,20 +212,21 @@ test "a piece without a layout has no plan and no color changes" with scenarios 
         gold      273   9.90
         total          65.15
 
-      Work               hours     wage
-        warping           3:36
-        loom setup        6:00
-        plain weave      28:22
-        pattern: birds   43:12
-        pattern: zigzag  10:00
-        joining           5:47
-        finishing         2:30
-        total            99:27  1640.93
+      Work                hours     wage
+        warping            3:36
+        color changes      0:54
+        loom setup         6:00
+        plain weave       28:22
+        pattern: birds    43:12
+        pattern: zigzag   10:00
+        joining            5:47
+        finishing          2:30
+        total            100:21  1655.78
 
       Prices         price   yarn  collective   weaver
-        lowest     1938.72  65.15      232.64  1640.93
-        wholesale  2229.53  65.15      267.54  1896.84
-        retail     3567.25  65.15      428.07  3074.03
+        lowest     1955.60  65.15      234.67  1655.78
+        wholesale  2248.94  65.15      269.87  1913.92
+        retail     3598.31  65.15      431.79  3101.37
 
       Largest discount
         wholesale       13.04%
@@ -368,7 +369,7 @@ test "she needs a speed for color changes only if the plan has some" with scenar
 
     write_file("piece", laid_out_huipil)
     expect price()
-      == refusal(2, `the layout has color changes, and the weaver has no "color_changes_per_hour"`)
+      == refusal(2, `the piece has color changes, and the weaver has no "color_changes_per_hour"`)
   })
 }
 
@@ -564,7 +565,7 @@ test "she needs no speed for a color change that a moved seam takes away" with s
     expect not quote.stdout.contains("color changes")
     expect lowest_price(quote) == "318.72"
     expect price_changed("piece", `"whole_stripes": true,`, "")
-      == refusal(2, `the layout has color changes, and the weaver has no "color_changes_per_hour"`)
+      == refusal(2, `the piece has color changes, and the weaver has no "color_changes_per_hour"`)
   })
 }
 
