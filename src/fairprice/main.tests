@@ -557,6 +557,19 @@ test "a seam between two stripes moves only if they're one color" with scenarios
   })
 }
 
+test "a middle ground parts the stripes beside it only if it gets a thread" with scenarios {
+  with_examples(() => {
+    joined = price_whole("60", [("white", "27"), ("red", "2.98")], mirrored: true)
+    expect tables(joined, "Panel") == ["white 270, total 270", "red 60, white 270, total 330"]
+    expect planned_widths(joined) == ["27.00", "33.00"]
+    expect lowest_price(joined) == "318.22"
+
+    parted = price_whole("60", [("white", "27"), ("red", "2.95")], mirrored: true)
+    expect planned_widths(parted) == ["30.00", "30.00"]
+    expect lowest_price(parted) == "319.46"
+  })
+}
+
 test "she needs no speed for a color change that a moved seam takes away" with scenarios {
   with_examples(() => {
     leave_out_her_change_speed()
