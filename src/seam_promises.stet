@@ -27,6 +27,26 @@ pub proof fn no_seam_cuts_a_stripe(piece: Piece, weaver: Weaver, collective: Col
   }
 }
 
+// The harm as she'd see it in the cloth, whatever counts as a stripe in what she entered.
+pub proof fn only_ground_meets_itself_at_a_seam(
+  piece: Piece,
+  weaver: Weaver,
+  collective: Collective,
+  at: Int,
+) {
+  claim if piece.layout is some(layout)
+      and layout.whole_stripes
+      and Quote.new(piece, weaver, collective) returns quote
+      and quote.plan is some(winding)
+      and 0 < at < winding.panels.size {
+    colors = plan.colors_across(winding.panels)
+    next = winding.panels[..at].sum(panel => plan.threads_in(panel.runs))
+    if 0 < next < colors.size and colors[next - 1] == colors[next] {
+      colors[next].value == piece.ground_color
+    }
+  }
+}
+
 // Compares the quotes for one layout, with and without `whole_stripes`.
 pub proof fn moving_seams_never_changes_the_cloth(
   piece: Piece,
