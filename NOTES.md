@@ -25,7 +25,8 @@
 11. Every stripe of a layout gets a thread, in the order that she gave, and a mirrored warp's colors
     read the same from either edge.
 12. She's paid for the color changes of every piece that's priced, whether it has `stripes` or a layout.
-13. In a quote with `whole_stripes`, no seam cuts a stripe.
+13. In a quote with `whole_stripes`, no seam cuts a stripe, and the two threads that meet at a seam
+    never share a color, unless it's the ground's.
 14. Moving seams never changes the cloth: the warp has the same colors in the same order, and takes
     the same yarn.
 15. The Panels table and the plan show the same panels.
@@ -50,8 +51,8 @@
   left, and a seam may cut a stripe.
 - With it, each of those seams that's inside a stripe moves to an edge of that stripe. It prefers the
   nearer edge, then the one nearer the piece's middle, and then the left one. Neighboring stripes of
-  one color count as one, and a stripe of the ground's color counts as ground. Any ground parts two
-  stripes, even if it gets no thread.
+  one color count as one, and a stripe of the ground's color counts as ground. A middle ground that
+  gets no thread is part of the stripes beside it, but one at the right edge stays ground.
 - If her limit doesn't let every seam have the edge that it prefers, the seams choose from left to
   right. Each gets its preferred edge if the seams after it can still make every panel fit.
 - A panel that gets no thread is still priced, and has no runs and no color changes.

@@ -145,6 +145,7 @@ plan. The changes take 0:51 and not 0:54, and the lowest price is 2223.63 and no
 - A seam inside a stripe moves to the nearer edge. In a tie it takes the one nearer the piece's
   middle, and then the left one. A seam in the ground, or already on an edge, stays.
 - Neighboring stripes of one color count as one stripe, and one of the ground's color counts as ground.
+  If a mirrored layout's middle ground gets no thread, it and the stripes on either side count as one.
 - **No panel is ever wider than her limit.** If the nearer edges would make one too wide, a seam takes
   its stripe's other edge, and the seams on the left choose first.
 - If no choice of edges fits, the piece is refused, and no panel is added. That's always so if a stripe
@@ -188,9 +189,8 @@ get a quote is only tested, since the proofs let any piece be refused as "too la
   stripe, each panel and the ground is at most one thread from its part by width. Every stripe gets a
   thread, in her order, and a mirrored warp's colors read the same from either edge. Wherever two
   neighboring threads of a panel differ in color, she's paid for a change.
-- **Seams.** With `whole_stripes`, no seam cuts a stripe as she entered it. But if the ground between
-  two stripes of one color is too narrow to get a thread, they look like one stripe in the cloth, and
-  a seam may still run between them.
+- **Seams.** With `whole_stripes`, no seam cuts a stripe as she entered it, and the two threads that
+  meet at a seam never share a color, unless it's the ground's.
 - **Moving seams.** A seam that would have cut a stripe moves to an edge of it, and the others stay.
   Each takes the [nearer edge](#keeping-stripes-whole), if all the panels then fit. Moving them
   changes neither the yarn nor the color of any thread.

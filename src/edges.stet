@@ -16,7 +16,7 @@ pub spec fn cuts_a_stripe(seam: Int, sections: [Section], piece: Piece) -> Bool 
   any at in 0..sections.size { cuts_section(seam, at, sections, piece) }
 }
 
-spec fn cuts_section(seam: Int, at: Int, sections: [Section], piece: Piece) -> Bool {
+pub spec fn cuts_section(seam: Int, at: Int, sections: [Section], piece: Piece) -> Bool {
   require 0 <= at < sections.size
 
   left = width_across(sections[..at])

@@ -1,11 +1,12 @@
 import ./piece { Layout }
 import ./samples { group_of, plain_cloth }
-import ./sections { spread }
+import ./sections { as_woven, spread }
 
 // The plain cloth is 80 cm wide, with a white ground. The preferred edge comes first.
 fn edges_for(seam: Int, stripes: [(Str, Length)], mirrored: Bool = false) -> (Int, Int) {
   piece = plain_cloth()
-  across = spread(Layout { mirrored, groups: [group_of(stripes)] }, piece)
+  layout = Layout { mirrored, groups: [group_of(stripes)] }
+  across = as_woven(spread(layout, piece), layout, piece)
   choice = choices_for([seam], across, piece)[0]
   (choice.preferred, choice.other)
 }
@@ -26,8 +27,9 @@ test "a seam stays in the ground, in a stripe of the ground's color or on an edg
   expect edges_for(seam, [("white", 10), ("red", 4), ("blue", 2)]) == (seam, seam)
 }
 
-test "neighbors of one color are one stripe, even across a mirror, unless ground parts them" {
+test "neighbors of one color are one stripe, even across a mirror, unless a thread parts them" {
   expect edges_for(1100, [("blue", 10), ("red", 1), ("red", 2), ("red", 1)]) == (1000, 1400)
   expect edges_for(4000, [("white", 37), ("red", 3)], mirrored: true) == (3700, 4300)
-  expect edges_for(4000, [("white", 37), ("red", 2.99)], mirrored: true) == (4000, 4000)
+  expect edges_for(4000, [("white", 37), ("red", 2.99)], mirrored: true) == (3700, 4300)
+  expect edges_for(4000, [("white", 37), ("red", 2.95)], mirrored: true) == (4000, 4000)
 }

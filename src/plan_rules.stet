@@ -87,6 +87,23 @@ spec fn is_cut_from(seam: Int, panel: PanelPlan, spacing: Spacing) -> Bool {
     and changes_color_each_time(panel.runs)
 }
 
+pub proof fn panels_hold_the_threads_before_a_seam(
+  count: Int,
+  panels: [PanelPlan],
+  widths: [Length],
+  spacing: Spacing,
+) {
+  require follows_the_seams(panels, widths, spacing), 0 <= count <= panels.size
+
+  claim panels[..count].sum(panel => threads_in(panel.runs))
+    == centers_before(joined_width(widths[..count]), spacing)
+
+  all_centers_are_inside(spacing)
+  if count > 0 {
+    panels_hold_the_threads_before_a_seam(count - 1, panels, widths, spacing)
+  }
+}
+
 // Whether the sections' colors, and no others, are listed once each.
 pub spec fn lists_the_colors(listed: [ColorCount], sections: [Section]) -> Bool {
   (every section in sections {
@@ -171,7 +188,7 @@ pub proof fn every_section_can_be_warped(
 }
 
 // Which section holds a thread's center.
-spec fn holder_of(thread: Int, count: Int, sections: [Section], spacing: Spacing) -> Int {
+pub spec fn holder_of(thread: Int, count: Int, sections: [Section], spacing: Spacing) -> Int {
   require 0 <= count <= sections.size
   require start_of(0, sections, spacing) <= thread < start_of(count, sections, spacing)
 

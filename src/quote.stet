@@ -3,6 +3,7 @@
 part layout_promises, seam_promises
 
 import ./collective { Collective }
+import ./cuts
 import ./edges
 import ./labor { Labor }
 import ./panels { Panels }
@@ -54,13 +55,13 @@ spec fn layout_has_problem(piece: Piece, weaver: Weaver, problem: Problem) -> Bo
 // Whether every choice of edges would make some panel too wide.
 spec fn has_no_move(layout: Layout, piece: Piece, limit: Length) -> Bool {
   panels.divide(piece.width_cm, limit).widths() returns even and every moved: List<Length> {
-    not seams.is_a_move(moved, even, sections.sections_of(layout, piece), piece, limit)
+    not seams.is_a_move(moved, even, sections.woven_sections(layout, piece), piece, limit)
   }
 }
 
 // Whether these are the even panels, with their seams moved only if the layout asks for that.
 spec fn has_its_seams(widths: [Length], layout: Layout, piece: Piece, limit: Length) -> Bool {
-  across = sections.sections_of(layout, piece)
+  across = sections.woven_sections(layout, piece)
   panels.divide(piece.width_cm, limit).widths() returns even
     and if layout.whole_stripes {
       seams.is_a_move(widths, even, across, piece, limit)
@@ -164,7 +165,8 @@ fn work_out_warp(piece: Piece, limit: Length) -> (Panels, Threads, Plan?) {
   across = sections.spread(layout, piece)
   var widths = even.widths()
   if layout.whole_stripes {
-    widths = seams.keep_stripes_whole(widths, across, piece, limit)
+    widths =
+      seams.keep_stripes_whole(widths, sections.as_woven(across, layout, piece), piece, limit)
   }
 
   (warp, winding) = plan.draw(across, piece, widths)

@@ -17,11 +17,17 @@ pub proof fn no_seam_cuts_a_stripe(piece: Piece, weaver: Weaver, collective: Col
 
   if piece.layout is some(layout)
       and panels.divide(piece.width_cm, weaver.max_panel_width_cm).widths() returns even
-      and Quote.new(piece, weaver, collective) returns _
+      and Quote.new(piece, weaver, collective) returns quote
+      and quote.plan is some(winding)
       and 0 < at < even.size {
     edges.an_edge_cuts_no_stripe(
       seams.seam_after(at, even),
-      sections.sections_of(layout, piece),
+      sections.woven_sections(layout, piece),
+      piece,
+    )
+    cuts.a_hidden_ground_only_adds_cuts(
+      seams.seam_after(at, plan.widths_in(winding)),
+      layout,
       piece,
     )
   }
@@ -44,6 +50,29 @@ pub proof fn only_ground_meets_itself_at_a_seam(
     if 0 < next < colors.size and colors[next - 1] == colors[next] {
       colors[next].value == piece.ground_color
     }
+  }
+
+  if piece.layout is some(layout)
+      and layout.whole_stripes
+      and panels.divide(piece.width_cm, weaver.max_panel_width_cm).widths() returns even
+      and Quote.new(piece, weaver, collective) returns quote
+      and quote.plan is some(winding)
+      and 0 < at < winding.panels.size {
+    spacing = Spacing { width: piece.width_cm, threads: quote.threads.total }
+    widths = plan.widths_in(winding)
+    edges.an_edge_cuts_no_stripe(
+      seams.seam_after(at, even),
+      sections.woven_sections(layout, piece),
+      piece,
+    )
+    plan.panels_hold_the_threads_before_a_seam(at, winding.panels, widths, spacing)
+    cuts.a_seam_between_like_threads_cuts(
+      seams.seam_after(at, widths),
+      plan.colors_across(winding.panels),
+      layout,
+      piece,
+      spacing,
+    )
   }
 }
 

@@ -1,7 +1,10 @@
 // Spreads a layout across a piece, as its stripes and its ground from left to right.
 
-import ./piece { Layout, Piece, StripeGroup, is_narrower_than_a_thread, max_layout_stripes }
+import ./piece {
+  Layout, Piece, StripeGroup, count_across, is_narrower_than_a_thread, max_layout_stripes,
+}
 import ./problem { Problem }
+import ./spacing { Spacing, centers_before }
 import ./units { Cm, Length }
 
 // A color's name. A stripe's repeats share it, since thousands of copies of a long one would fill
@@ -38,6 +41,30 @@ pub spec fn sections_of(layout: Layout, piece: Piece) -> [Section] {
 
   ground = Section { color: Frozen.of(piece.ground_color), width: Cm.units(width) }
   left_stripes(layout) + [ground] + right_stripes(layout)
+}
+
+// Whether the ground is between two stripes, and gets no thread.
+pub spec fn hides_its_ground(layout: Layout, piece: Piece) -> Bool {
+  from = width_across(left_stripes(layout))
+  to = from + ground_width(layout, piece)
+  right_stripes(layout).size > 0
+    and from < to
+    and count_across(piece.width_cm, piece.warp_threads_per_cm) returns threads
+    and centers_before(from, Spacing { width: piece.width_cm, threads })
+      == centers_before(to, Spacing { width: piece.width_cm, threads })
+}
+
+// The sections as they look in the cloth, where a hidden ground is part of the stripes beside it.
+pub spec fn woven_sections(layout: Layout, piece: Piece) -> [Section] {
+  if not hides_its_ground(layout, piece) { return sections_of(layout, piece) }
+
+  left = left_stripes(layout)
+  middle = Section {
+    color: left[left.size - 1].color,
+    width: Cm.units(ground_width(layout, piece)),
+  }
+
+  left + [middle] + right_stripes(layout)
 }
 
 spec fn stripe_count(layout: Layout) -> Int {
@@ -85,6 +112,32 @@ pub fn spread(layout: Layout, piece: Piece) -> List<Section> {
   prove left == left_stripes(layout)
   prove right == right_stripes(layout)
   left + ground_beside(left + right, piece) + right
+}
+
+// Gives a middle ground that gets no thread the color of the stripes on either side of it.
+pub fn as_woven(take sections: List<Section>, layout: Layout, piece: Piece) -> List<Section> {
+  proved require sections == sections_of(layout, piece)
+  proved require width_across(sections) == piece.width_cm.units
+
+  claim succeeds or fails :too_large
+  claim if succeeds { result == woven_sections(layout, piece) }
+  claim if succeeds { width_across(result) == piece.width_cm.units }
+
+  // Mirrored stripes come in pairs, so a section that's left over is the ground between them.
+  middle = sections.size / 2
+  if not layout.mirrored or middle == 0 or sections.size % 2 == 0 { return sections }
+
+  prove sections[..middle] == left_stripes(layout)
+  threads = count_across(piece.width_cm, piece.warp_threads_per_cm)
+  spacing = Spacing { width: piece.width_cm, threads }
+  ground = sections[middle].width.units
+  from = (piece.width_cm.units - ground) / 2
+  prove from == width_across(left_stripes(layout))
+  if spacing.threads_before(from) == spacing.threads_before(from + ground) {
+    sections[middle].color = sections[middle - 1].color
+  }
+
+  sections
 }
 
 fn repeats_of(group: StripeGroup) -> List<Section> {

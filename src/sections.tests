@@ -48,3 +48,21 @@ test "a piece can't have both a layout and stripes" {
   striped = Piece { ..plain_cloth(), stripes: [Stripe { color: "red", width_cm: 1 }] }
   expect spread(Layout {}, striped) fails :layout_with_stripes
 }
+
+fn woven(stripes: [(Str, Length)], width: Length, mirrored: Bool = true) -> List<Text> {
+  piece = Piece { ..plain_cloth(), width_cm: width }
+  layout = Layout { mirrored, groups: [group_of(stripes)] }
+  as_woven(spread(layout, piece), layout, piece).map(each => "{each.color} {each.width}")
+}
+
+test "a middle ground takes its neighbors' color only if it gets no thread" {
+  expect woven([("red", 39.99)], width: 80) == ["red 39.99", "red 0.02", "red 39.99"]
+
+  // This ground is narrower still, but the middle thread of 1,601 has its center there.
+  expect woven([("red", 40)], width: 80.01) == ["red 40.00", "white 0.01", "red 40.00"]
+}
+
+test "a ground at the right edge stays ground, even with no thread" {
+  expect woven([("blue", 1), ("red", 78.99)], width: 80, mirrored: false)
+    == ["blue 1.00", "red 78.99", "white 0.01"]
+}
