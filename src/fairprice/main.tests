@@ -592,3 +592,48 @@ test "a piece is refused if its moved seams wouldn't fit her loom" with scenario
     expect price_whole("60", [("red", "43")]) == too_wide
   })
 }
+
+test "a huipil gets a fifth panel only if four can't keep its stripes whole" with scenarios {
+  with_examples(() => {
+    write_file("piece", huipil_with_whole_stripes("true"))
+    four = price_changed("weaver", "42", "24")
+    expect planned_widths(four) == ["24.00", "21.00", "21.00", "24.00"]
+    expect lowest_price(four) == "2223.63"
+
+    five = price_changed("weaver", "42", "23")
+    expect tables(five, "Panels") == ["18.00 cm wide 5"]
+    expect lowest_price(five) == "2492.69"
+  })
+}
+
+test "seams are placed afresh if moving them to their stripes' edges doesn't fit" with scenarios {
+  with_examples(() => {
+    shifted = price_whole("120", [("white", "37"), ("red", "6")])
+    expect planned_widths(shifted) == ["37.00", "41.50", "41.50"]
+    expect lowest_price(shifted) == "512.39"
+
+    tight = price_whole("122", [("white", "79"), ("red", "5")])
+    expect planned_widths(tight) == ["42.00", "42.00", "38.00"]
+    expect lowest_price(tight) == "513.35"
+
+    added = price_whole("84", [("white", "26"), ("añil", "4"), ("white", "10"), ("red", "5")])
+    expect planned_widths(added) == ["26.00", "29.00", "29.00"]
+    expect lowest_price(added) == "496.23"
+
+    expect planned_widths(price_whole("83.99", [("white", "40"), ("red", "5")]))
+      == ["28.00", "28.00", "27.99"]
+  })
+}
+
+test "a piece lacks room only for a stripe that's too wide, or else past 100 panels"
+    with scenarios {
+  with_examples(() => {
+    too_wide = refusal(2, `a stripe of "red" is wider than the weaver's limit for a panel`)
+    expect price_whole("100", [("white", "25"), ("red", "42.01")]) == too_wide
+    expect planned_widths(price_whole("100", [("white", "25"), ("red", "42")]))
+      == ["25.00", "42.00", "33.00"]
+    expect price_whole("4200", [("white", "40"), ("red", "5")])
+      == refusal(2, "the layout takes more than 100 panels")
+    expect price_whole("4200.01", [("red", "42.01")]) == too_wide
+  })
+}
