@@ -76,6 +76,26 @@ pub proof fn only_ground_meets_itself_at_a_seam(
   }
 }
 
+// The widths are any way at all to weave the piece, and needn't be one that the code would try.
+pub proof fn a_piece_that_fits_gets_the_fewest_panels(
+  piece: Piece,
+  weaver: Weaver,
+  collective: Collective,
+  layout: Layout,
+  widths: List<Length>,
+) {
+  require piece.layout == layout, layout.whole_stripes, widths.size <= 100
+  require seams.is_weavable(
+    widths,
+    sections.woven_sections(layout, piece),
+    piece,
+    weaver.max_panel_width_cm,
+  )
+
+  claim not (Quote.new(piece, weaver, collective) fails :no_room_to_move_seams | :too_many_panels)
+  claim if Quote.new(piece, weaver, collective) returns quote { quote.panels.count <= widths.size }
+}
+
 // Compares the quotes for one layout, with and without `whole_stripes`.
 pub proof fn moving_seams_never_changes_the_cloth(
   piece: Piece,

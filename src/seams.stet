@@ -1,7 +1,7 @@
 // Moves seams out of the stripes, as far as the weaver's panel limit allows. The piece's own two
 // edges are treated as seams that never move, so that each panel lies between two seams.
 
-import ./edges { Choice, choices_for, left_edge, preferred_edge, right_edge }
+import ./edges { Choice, choices_for, cuts_a_stripe, left_edge, preferred_edge, right_edge }
 import ./panels { joined_width }
 import ./piece { Piece }
 import ./problem { Problem }
@@ -13,6 +13,18 @@ pub spec fn seam_after(count: Int, widths: [Length]) -> Int {
   require 0 <= count <= widths.size
 
   joined_width(widths[..count])
+}
+
+// Whether she could weave the piece in these panels, with every stripe whole.
+pub spec fn is_weavable(
+  widths: [Length],
+  sections: [Section],
+  piece: Piece,
+  limit: Length,
+) -> Bool {
+  joined_width(widths) == piece.width_cm.units
+    and (every width in widths { width <= limit })
+    and every at in 0..=widths.size { not cuts_a_stripe(seam_after(at, widths), sections, piece) }
 }
 
 // Whether each seam is on an edge of the stripe that it cut, or has stayed if it cut none, and each
