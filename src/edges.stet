@@ -6,7 +6,7 @@ import ./sections { Section, width_across }
 import ./units { Length }
 
 // A stripe, together with its neighbors of the same color.
-data Span { left: Int, right: Int }
+pub data Span { left: Int, right: Int }
 
 // Where a seam may go. If it cuts no stripe, both are where it already is.
 pub data Choice { preferred: Int, other: Int }
@@ -79,6 +79,7 @@ pub spec fn is_the_choice_for(
 
 pub fn choices_for(seams: [Int], sections: [Section], piece: Piece) -> List<Choice> {
   proved require width_across(sections) == piece.width_cm.units
+  proved require every seam in seams { seam >= 0 }
 
   claim result.size == seams.size
   claim every at, choice in result { is_the_choice_for(seams[at], choice, sections, piece) }
@@ -126,11 +127,11 @@ fn stripe_spans(sections: [Section], piece: Piece) -> List<Span> {
   spans
 }
 
-spec fn is_inside(seam: Int, spans: [Span]) -> Bool {
+pub spec fn is_inside(seam: Int, spans: [Span]) -> Bool {
   any span in spans { span.left < seam < span.right }
 }
 
-spec fn are_in_order(spans: [Span], width: Int) -> Bool {
+pub spec fn are_in_order(spans: [Span], width: Int) -> Bool {
   every at, span in spans {
     0 <= span.left < span.right <= width
       and every earlier in 0..at { spans[earlier].right <= span.left }
@@ -154,23 +155,28 @@ proof fn spans_end_at_the_edges(seam: Int, spans: [Span], sections: [Section], p
   claim has_the_spans_edges(seam, spans, sections, piece)
 }
 
-fn choice_for(seam: Int, spans: [Span], width: Length) -> Choice {
-  proved require are_in_order(spans, width.units)
+// The left and right edges of the stripe that a seam cuts. If it cuts none, both are the seam.
+pub fn edges_around(seam: Int, spans: [Span]) -> (Int, Int) {
+  cut = spans.first_where(span => span.left < seam < span.right) else return (seam, seam)
+  (cut.left, cut.right)
+}
 
-  cut = spans.first_where(span => span.left < seam < span.right)
-    else return Choice { preferred: seam, other: seam }
-  if prefers_left(seam, cut, width) {
-    Choice { preferred: cut.left, other: cut.right }
+fn choice_for(seam: Int, spans: [Span], width: Length) -> Choice {
+  proved require are_in_order(spans, width.units) and seam >= 0
+
+  (left, right) = edges_around(seam, spans)
+  if prefers_left(seam, left, right, width) {
+    Choice { preferred: left, other: right }
   } else {
-    Choice { preferred: cut.right, other: cut.left }
+    Choice { preferred: right, other: left }
   }
 }
 
-fn prefers_left(seam: Int, cut: Span, width: Length) -> Bool {
-  proved require 0 <= cut.left < seam < cut.right
+fn prefers_left(seam: Int, left: Int, right: Int, width: Length) -> Bool {
+  proved require 0 <= left <= seam <= right
 
-  to_left = seam - cut.left
-  to_right = cut.right - seam
+  to_left = seam - left
+  to_right = right - seam
 
   // From a stripe's center, the right edge is nearer the piece's middle only in the left half.
   to_left < to_right or (to_left == to_right and seam >= width.units - seam)

@@ -1,0 +1,134 @@
+// Places seams afresh, for the fewest panels that fit the weaver's loom and cut no stripe. A place
+// is in hundredths of a centimeter from the left of the piece, whose own two edges count as seams.
+
+import ./edges { Span, are_in_order, edges_around, is_inside }
+import ./piece { max_layout_panels }
+import ./problem { Problem }
+import ./units { Count, Length }
+
+// Whether the seams divide the whole width into panels that fit, and cut no stripe.
+pub spec fn is_a_division(seams: [Int], spans: [Span], width: Length, limit: Length) -> Bool {
+  seams.size >= 1
+    and seams[0] == 0
+    and seams[seams.size - 1] == width.units
+    and (every seam in seams { seam >= 0 and not is_inside(seam, spans) })
+    and every at in 1..seams.size { 0 < seams[at] - seams[at - 1] <= limit.units }
+}
+
+pub fn place_seams(spans: [Span], width: Length, limit: Length) -> List<Int> {
+  proved require are_in_order(spans, width.units)
+
+  claim succeeds or fails :too_many_panels
+  claim if succeeds {
+    is_a_division(result, spans, width, limit) and result.size - 1 <= 100
+  }
+
+  claim every other: List<Int> {
+    if is_a_division(other, spans, width, limit) {
+      if succeeds { result.size <= other.size } else { other.size - 1 > 100 }
+    }
+  }
+
+  starts = leftmost_starts(spans, width, limit)
+  prove every other: List<Int> {
+    if is_a_division(other, spans, width, limit) and other.size <= starts.size {
+      starts[other.size - 1] == 0
+    }
+  } by {
+    no_panels_reach_further(other.size - 1, other, starts, spans, width, limit)
+  }
+
+  panel_count = starts.size - 1
+  if starts[panel_count] > 0 { fail Problem.too_many_panels }
+
+  var seams: List<Int> = [0]
+  for done in 0..panel_count {
+    invariant seams.size == done + 1 and seams[0] == 0
+    invariant every seam in seams { 0 <= seam <= width.units and not is_inside(seam, spans) }
+    invariant every at in 1..seams.size { 0 < seams[at] - seams[at - 1] <= limit.units }
+
+    // The panels that remain can finish the piece, and fewer couldn't.
+    invariant starts[panel_count - done] <= seams[done]
+    invariant done == panel_count or seams[done] < starts[panel_count - done - 1]
+
+    from = seams[done]
+    remaining = panel_count - done
+    prove width.units - from <= remaining * limit.units
+    aim = from + (width.units - from).ceil_div(remaining)
+    prove aim - from <= limit.units and aim <= width.units
+    seams.push(nearest_seam(max(aim, starts[remaining - 1]), from, spans, width, limit))
+  }
+
+  seams
+}
+
+// The place nearest the aim that cuts no stripe, for a panel that begins at `from`. A tie goes
+// left.
+fn nearest_seam(aim: Int, from: Int, spans: [Span], width: Length, limit: Length) -> Int {
+  proved require are_in_order(spans, width.units)
+  proved require 0 <= from <= aim <= width.units and aim - from <= limit.units
+
+  claim result <= width.units and result - from <= limit.units and not is_inside(result, spans)
+  claim every passed in result + 1..=aim { is_inside(passed, spans) }
+
+  (left, right) = edges_around(aim, spans)
+  if right - aim < aim - left and right - from <= limit.units { right } else { left }
+}
+
+spec fn are_leftmost_starts(starts: [Int], spans: [Span], width: Length, limit: Length) -> Bool {
+  starts.size >= 1
+    and starts[0] == width.units
+    and (every count, start in starts {
+      0 <= start <= width.units
+        and width.units - start <= count * limit.units
+        and not is_inside(start, spans)
+    })
+    and every count in 1..starts.size {
+      is_the_widest_panel(starts[count], starts[count - 1], spans, limit)
+    }
+}
+
+spec fn is_the_widest_panel(start: Int, end: Int, spans: [Span], limit: Length) -> Bool {
+  end > 0
+    and end - start <= limit.units
+    and every passed in max(end - limit.units, 0)..start { is_inside(passed, spans) }
+}
+
+// For each count of panels from 0 up, the leftmost seam from which they can reach the right edge.
+// It stops at the count that covers the piece, or else at the most that a layout may have.
+fn leftmost_starts(spans: [Span], width: Length, limit: Length) -> List<Int> {
+  proved require are_in_order(spans, width.units)
+
+  claim are_leftmost_starts(result, spans, width, limit) and result.size - 1 <= 100
+  claim result[result.size - 1] == 0 or result.size - 1 == 100
+
+  var start = width.units
+  var starts: List<Int> = [start]
+  while start > 0 and starts.size <= max_layout_panels {
+    invariant are_leftmost_starts(starts, spans, width, limit) and start == starts[starts.size - 1]
+
+    start = edges_around(max(start - limit.units, 0), spans).1
+    starts.push(start)
+  }
+
+  starts
+}
+
+proof fn no_panels_reach_further(
+  count: Int,
+  seams: [Int],
+  starts: [Int],
+  spans: [Span],
+  width: Length,
+  limit: Length,
+) {
+  require is_a_division(seams, spans, width, limit),
+    are_leftmost_starts(starts, spans, width, limit)
+  require 0 <= count < min(seams.size, starts.size)
+
+  claim starts[count] <= seams[seams.size - 1 - count]
+
+  if count > 0 {
+    no_panels_reach_further(count - 1, seams, starts, spans, width, limit)
+  }
+}
