@@ -1,10 +1,7 @@
 # Notes
 
 ## Open questions
-- What should `whole_stripes` do if moving a seam would make a panel wider than her limit? The ticket
-  doesn't say, and rule 3 outranks it. So a seam takes its stripe's other edge if that lets the panels
-  fit, and if no choice of edges does, the piece is refused. Adding a panel, or moving a seam that cuts
-  no stripe, would save some of those pieces, but the ticket asks for neither.
+None.
 
 ## Rules that must always hold
 1. No discount reduces the weaver's pay below her hours at the collective's chosen rate.
@@ -30,6 +27,8 @@
 14. Moving seams never changes the cloth: the warp has the same colors in the same order, and takes
     the same yarn.
 15. The Panels table and the plan show the same panels.
+16. With `whole_stripes`, if 100 panels or fewer can fit her limit and keep every stripe whole, the
+    piece isn't refused for lack of room, and it gets the fewest that do.
 
 ## Other rules
 - The collective's share is a percentage of what the buyer really pays. So the markups raise her pay
@@ -54,8 +53,9 @@
   one color count as one, and a stripe of the ground's color counts as ground. A middle ground that
   gets no thread is part of the stripes beside it, but one at the right edge stays ground.
 - If her limit doesn't let every seam have the edge that it prefers, the seams choose from left to
-  right. Each gets its preferred edge if the seams after it can still make every panel fit.
-- A panel that gets no thread is still priced, and has no runs and no color changes.
+  right. Each gets its preferred edge if the seams after it can still make every panel fit. If no
+  choice of edges fits, all the seams are placed afresh, as README.md says.
+- A panel has no least width. One that gets no thread is still priced, and has no runs and no color changes.
 - A layout's stripe takes no `count`.
 - A run is all the neighboring threads of one color in a panel, and is never empty. Each run after a
   panel's first is a color change.

@@ -148,9 +148,14 @@ plan. The changes take 0:51 and not 0:54, and the lowest price is 2223.63 and no
   If a mirrored layout's middle ground gets no thread, it and the stripes on either side count as one.
 - **No panel is ever wider than her limit.** If the nearer edges would make one too wide, a seam takes
   its stripe's other edge, and the seams on the left choose first.
-- If no choice of edges fits, the piece is refused, and no panel is added. That's always so if a stripe
-  is wider than her limit, or if a seam has to move and the even panels are all at her limit. She can
-  shift or narrow the stripe, or leave out `whole_stripes`.
+- If no choice of edges fits, she gets the fewest panels that fit her limit and cut no stripe. That may
+  be more than the width alone needs, and she's paid for each. At a limit of 23, the huipil has five
+  panels of 18.00 cm, and its lowest price is 2492.69.
+- Those seams are placed from left to right. Each panel aims at an even share of the width that's left,
+  rounded up to 0.01 cm. Its seam goes to the place nearest that aim which cuts no stripe and lets all
+  the panels fit, and in a tie it goes left.
+- The piece is refused for lack of room only if a stripe is wider than her limit, or else if it takes
+  more than 100 panels. The refusal names the color of the leftmost such stripe.
 
 ## The library
 In your own project, run `stet add DIR weavers/fairprice`, where DIR is this folder. Then start from
@@ -191,9 +196,11 @@ get a quote is only tested, since the proofs let any piece be refused as "too la
   neighboring threads of a panel differ in color, she's paid for a change.
 - **Seams.** With `whole_stripes`, no seam cuts a stripe as she entered it, and the two threads that
   meet at a seam never share a color, unless it's the ground's.
-- **Moving seams.** A seam that would have cut a stripe moves to an edge of it, and the others stay.
-  Each takes the [nearer edge](#keeping-stripes-whole), if all the panels then fit. Moving them
-  changes neither the yarn nor the color of any thread.
+- **Moving seams.** If some choice of edges fits her limit, a seam that would have cut a stripe moves
+  to an edge of it, and the others stay. Each takes the [nearer edge](#keeping-stripes-whole), if all
+  the panels then fit. Wherever the seams go, neither the yarn nor the color of any thread changes.
+- **Room for whole stripes.** If 100 panels or fewer can fit her limit and keep every stripe whole, the
+  piece isn't refused for lack of room, and it gets the fewest that do.
 - **Yarn.** Each color is bought once. Its meters are what the warp, the weft and the bands take of
   it, with the waste, and its cost is at the collective's price. Both are rounded up, to a meter and a
   centavo. Every color in the weft, a stripe or a band gets at least a meter, and so does the ground
@@ -204,7 +211,7 @@ get a quote is only tested, since the proofs let any piece be refused as "too la
 - **Refusals.** A piece is refused if its stripes or bands don't fit, a stripe is narrower than a
   thread, a pattern or a yarn that it uses has no speed or price, or it has color changes that she has
   no speed for. A layout is also refused if it comes with `stripes`, has too many stripes or panels,
-  or asks for `whole_stripes` when no choice of edges fits her limit. If a refusal gives one of those
+  or asks for `whole_stripes` with a stripe that's wider than her limit. If a refusal gives one of those
   reasons, that reason is true. So a ground that the stripes cover is never called unpriced.
 - **No crashes.** The arithmetic never overflows. Making a quote, splitting a sale and laying
   either out as text can't panic.
@@ -218,8 +225,10 @@ Only tested, which is where those proofs stop:
   listed. Generated warps are compared with a model that deals the threads out one at a time.
 - That a plan's wider panels are on the left before any seam moves, and the order in which a layout's
   colors are listed. Generated layouts are compared with a model that places one thread at a time.
-- Which seams take their other edge when the nearer edges don't all fit. Generated layouts are
-  compared with a model that tries every choice.
+- Which seams take their other edge when the nearer edges don't all fit, just where they go when no
+  choice of edges does, and that the leftmost stripe that's too wide is the one named. Generated layouts
+  are compared with a model that tries every choice and every place.
+- That a stripe which is too wide is named even if the piece also takes more than 100 panels.
 - That the command reads the files and its options as they're written, passes on the library's
   answer and exits with the right code.
 - That the report, the text of a refusal and examples/runner.stet print the right words and figures.

@@ -2,11 +2,11 @@
 // hundredths of a centimeter from the left of the piece.
 
 import ./piece { Piece }
-import ./sections { Section, width_across }
+import ./sections { Section, SharedColor, width_across }
 import ./units { Length }
 
 // A stripe, together with its neighbors of the same color.
-pub data Span { left: Int, right: Int }
+pub data Span { color: SharedColor, left: Int, right: Int }
 
 // Where a seam may go. If it cuts no stripe, both are where it already is.
 pub data Choice { preferred: Int, other: Int }
@@ -93,10 +93,11 @@ pub fn choices_for(seams: [Int], sections: [Section], piece: Piece) -> List<Choi
 }
 
 // A stripe of the ground's color is left out, since it counts as ground.
-fn stripe_spans(sections: [Section], piece: Piece) -> List<Span> {
+pub fn stripe_spans(sections: [Section], piece: Piece) -> List<Span> {
   proved require width_across(sections) == piece.width_cm.units
 
   claim are_in_order(result, piece.width_cm.units)
+  claim every span in result { begins_a_section(span, sections) }
   claim every seam: Int {
     is_inside(seam, result) == cuts_a_stripe(seam, sections, piece)
   }
@@ -104,6 +105,7 @@ fn stripe_spans(sections: [Section], piece: Piece) -> List<Span> {
   var spans = List<Span>(), left = 0
   for at, section in sections {
     invariant left == width_across(sections[..at]) and are_in_order(spans, left)
+    invariant every span in spans { begins_a_section(span, sections) }
     invariant if at > 0 and sections[at - 1].color.value != piece.ground_color {
       spans.size > 0 and spans[spans.size - 1].right == left
     }
@@ -117,7 +119,7 @@ fn stripe_spans(sections: [Section], piece: Piece) -> List<Span> {
       if at > 0 and sections[at - 1].color == section.color {
         spans[spans.size - 1].right = right
       } else {
-        spans.push(Span { left, right })
+        spans.push(Span { color: section.color, left, right })
       }
     }
 
@@ -125,6 +127,12 @@ fn stripe_spans(sections: [Section], piece: Piece) -> List<Span> {
   }
 
   spans
+}
+
+spec fn begins_a_section(span: Span, sections: [Section]) -> Bool {
+  any at in 0..sections.size {
+    sections[at].color == span.color and width_across(sections[..at]) == span.left
+  }
 }
 
 pub spec fn is_inside(seam: Int, spans: [Span]) -> Bool {

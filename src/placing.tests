@@ -1,7 +1,7 @@
 import ./units { Cm }
 
 fn placed(stripes: [(Int, Int)], width: Int, limit: Int) -> List<Int> {
-  spans = stripes.map(((left, right)) => Span { left, right })
+  spans = stripes.map(((left, right)) => Span { color: Frozen.of("red"), left, right })
   place_seams(spans, Cm.units(width), Cm.units(limit))
 }
 

@@ -13,7 +13,7 @@ pub type Problem =
   | too_many_stripes
   | too_many_panels
   | no_color_change_speed
-  | no_room_to_move_seams
+  | stripe_wider_than_limit(color: Text)
 
 pub Problem is Shown {
   fn text(self) -> Text {
@@ -30,8 +30,8 @@ pub Problem is Shown {
       :too_many_panels => "the layout takes more than {max_layout_panels} panels"
       :no_color_change_speed =>
         "the piece has color changes, and the weaver has no \"color_changes_per_hour\""
-      :no_room_to_move_seams =>
-        "moving the seams for \"whole_stripes\" would make a panel wider than the weaver's limit"
+      :stripe_wider_than_limit(color) =>
+        "a stripe of \"{color}\" is wider than the weaver's limit for a panel"
     }
   }
 }

@@ -44,31 +44,22 @@ spec fn lacks_a_change_speed(piece: Piece, weaver: Weaver) -> Bool {
 // Whether the piece has a layout, and that really has this problem.
 spec fn layout_has_problem(piece: Piece, weaver: Weaver, problem: Problem) -> Bool {
   layout = piece.layout else return false
-  match problem {
-    :too_many_panels => piece.width_cm.units > 100 * weaver.max_panel_width_cm.units
-    :no_room_to_move_seams =>
-      layout.whole_stripes and has_no_move(layout, piece, weaver.max_panel_width_cm)
-    else => sections.has_problem(layout, piece, problem)
-  }
-}
-
-// Whether every choice of edges would make some panel too wide.
-spec fn has_no_move(layout: Layout, piece: Piece, limit: Length) -> Bool {
-  panels.divide(piece.width_cm, limit).widths() returns even and every moved: List<Length> {
-    not seams.is_a_move(moved, even, sections.woven_sections(layout, piece), piece, limit)
-  }
-}
-
-// Whether these are the even panels, with their seams moved only if the layout asks for that.
-spec fn has_its_seams(widths: [Length], layout: Layout, piece: Piece, limit: Length) -> Bool {
-  across = sections.woven_sections(layout, piece)
-  panels.divide(piece.width_cm, limit).widths() returns even
-    and if layout.whole_stripes {
-      seams.is_a_move(widths, even, across, piece, limit)
-        and seams.is_as_preferred(widths, even, across, piece, limit)
+  limit = weaver.max_panel_width_cm
+  sections.has_problem(layout, piece, problem)
+    or if layout.whole_stripes {
+      seams.has_problem(sections.woven_sections(layout, piece), piece, limit, problem)
     } else {
-      widths == even
+      problem is :too_many_panels and piece.width_cm.units > 100 * limit.units
     }
+}
+
+// Whether these are the even panels, unless the layout asks for whole stripes.
+spec fn has_its_seams(widths: [Length], layout: Layout, piece: Piece, limit: Length) -> Bool {
+  if layout.whole_stripes {
+    seams.keeps_stripes_whole(widths, sections.woven_sections(layout, piece), piece, limit)
+  } else {
+    panels.divide(piece.width_cm, limit).widths() returns even and widths == even
+  }
 }
 
 // Whether a piece with a layout has the plan that it asks for, and any other piece has none.
@@ -109,7 +100,12 @@ pub fn Quote.new(piece: Piece, weaver: Weaver, collective: Collective) -> Quote 
   claim if succeeds {
     result.panels.groups.sum(group => group.count * group.width.units) == piece.width_cm.units
       and result.panels.groups.sum(group => group.count) == result.panels.count
-      and (result.panels.count - 1) * weaver.max_panel_width_cm.units < piece.width_cm.units
+  }
+
+  // Whole stripes may take more panels than the width does. `is_planned` says that they're the
+  // fewest.
+  claim if succeeds and piece.layout?.whole_stripes != true {
+    (result.panels.count - 1) * weaver.max_panel_width_cm.units < piece.width_cm.units
   }
 
   claim if succeeds {
@@ -163,10 +159,10 @@ fn work_out_warp(piece: Piece, limit: Length) -> (Panels, Threads, Plan?) {
   even = panels.divide(piece.width_cm, limit)
   layout = piece.layout else return (even, threads.count(piece), none)
   across = sections.spread(layout, piece)
-  var widths = even.widths()
-  if layout.whole_stripes {
-    widths =
-      seams.keep_stripes_whole(widths, sections.as_woven(across, layout, piece), piece, limit)
+  widths = if layout.whole_stripes {
+    seams.keep_stripes_whole(sections.as_woven(across, layout, piece), piece, limit)
+  } else {
+    even.widths()
   }
 
   (warp, winding) = plan.draw(across, piece, widths)

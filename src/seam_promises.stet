@@ -16,15 +16,9 @@ pub proof fn no_seam_cuts_a_stripe(piece: Piece, weaver: Weaver, collective: Col
   }
 
   if piece.layout is some(layout)
-      and panels.divide(piece.width_cm, weaver.max_panel_width_cm).widths() returns even
       and Quote.new(piece, weaver, collective) returns quote
       and quote.plan is some(winding)
-      and 0 < at < even.size {
-    edges.an_edge_cuts_no_stripe(
-      seams.seam_after(at, even),
-      sections.woven_sections(layout, piece),
-      piece,
-    )
+      and 0 < at < quote.panels.count {
     cuts.a_hidden_ground_only_adds_cuts(
       seams.seam_after(at, plan.widths_in(winding)),
       layout,
@@ -54,17 +48,11 @@ pub proof fn only_ground_meets_itself_at_a_seam(
 
   if piece.layout is some(layout)
       and layout.whole_stripes
-      and panels.divide(piece.width_cm, weaver.max_panel_width_cm).widths() returns even
       and Quote.new(piece, weaver, collective) returns quote
       and quote.plan is some(winding)
       and 0 < at < winding.panels.size {
     spacing = Spacing { width: piece.width_cm, threads: quote.threads.total }
     widths = plan.widths_in(winding)
-    edges.an_edge_cuts_no_stripe(
-      seams.seam_after(at, even),
-      sections.woven_sections(layout, piece),
-      piece,
-    )
     plan.panels_hold_the_threads_before_a_seam(at, winding.panels, widths, spacing)
     cuts.a_seam_between_like_threads_cuts(
       seams.seam_after(at, widths),
@@ -92,7 +80,8 @@ pub proof fn a_piece_that_fits_gets_the_fewest_panels(
     weaver.max_panel_width_cm,
   )
 
-  claim not (Quote.new(piece, weaver, collective) fails :no_room_to_move_seams | :too_many_panels)
+  claim not (Quote.new(piece, weaver, collective) fails :stripe_wider_than_limit(_)
+    | :too_many_panels)
   claim if Quote.new(piece, weaver, collective) returns quote { quote.panels.count <= widths.size }
 }
 

@@ -1,9 +1,13 @@
-// Moves seams out of the stripes, as far as the weaver's panel limit allows. The piece's own two
+// Keeps seams out of the stripes, and each panel within the weaver's limit. The piece's own two
 // edges are treated as seams that never move, so that each panel lies between two seams.
 
-import ./edges { Choice, choices_for, cuts_a_stripe, left_edge, preferred_edge, right_edge }
-import ./panels { joined_width }
-import ./piece { Piece }
+import ./edges {
+  Choice, an_edge_cuts_no_stripe, choices_for, cuts_a_stripe, left_edge, preferred_edge, right_edge,
+  stripe_spans,
+}
+import ./panels { divide, joined_width }
+import ./piece { Piece, max_layout_panels }
+import ./placing { is_a_division, place_seams }
 import ./problem { Problem }
 import ./sections { Section, width_across }
 import ./units { Cm, Length }
@@ -27,6 +31,35 @@ pub spec fn is_weavable(
     and every at in 0..=widths.size { not cuts_a_stripe(seam_after(at, widths), sections, piece) }
 }
 
+// Whether there's no way to do that in fewer panels.
+pub spec fn takes_at_least(count: Int, sections: [Section], piece: Piece, limit: Length) -> Bool {
+  every widths: List<Length> {
+    if is_weavable(widths, sections, piece, limit) { widths.size >= count }
+  }
+}
+
+// Whether a panel that began at `left` would end inside a stripe, however wide she wove it.
+spec fn outruns_a_panel(left: Int, sections: [Section], piece: Piece, limit: Length) -> Bool {
+  every seam in left + 1..=left + limit.units { cuts_a_stripe(seam, sections, piece) }
+}
+
+// Whether keeping the stripes whole really has this problem.
+pub spec fn has_problem(
+  sections: [Section],
+  piece: Piece,
+  limit: Length,
+  problem: Problem,
+) -> Bool {
+  takes_at_least(101, sections, piece, limit) and match problem {
+    :too_many_panels => true
+    :stripe_wider_than_limit(color) => any at in 0..sections.size {
+      sections[at].color.value == color
+        and outruns_a_panel(width_across(sections[..at]), sections, piece, limit)
+    }
+    else => false
+  }
+}
+
 // Whether each seam is on an edge of the stripe that it cut, or has stayed if it cut none, and each
 // panel fits her loom.
 pub spec fn is_a_move(
@@ -42,6 +75,11 @@ pub spec fn is_a_move(
       seam_after(at, moved) == left_edge(seam_after(at, widths), sections, piece)
         or seam_after(at, moved) == right_edge(seam_after(at, widths), sections, piece)
     }
+}
+
+// Whether every choice of edges would make some panel too wide.
+spec fn has_no_move(widths: [Length], sections: [Section], piece: Piece, limit: Length) -> Bool {
+  every moved: List<Length> { not is_a_move(moved, widths, sections, piece, limit) }
 }
 
 // Whether each seam has the edge that it prefers, or else that would make some panel too wide.
@@ -64,26 +102,119 @@ pub spec fn is_as_preferred(
     }
 }
 
-// Takes the panels' widths from left to right, and returns them once the seams have moved.
-pub fn keep_stripes_whole(
+// Whether these are the fewest panels that she could weave, and are the even ones with their seams
+// moved if any such move fits.
+pub spec fn keeps_stripes_whole(
   widths: [Length],
   sections: [Section],
   piece: Piece,
   limit: Length,
-) -> List<Length> {
+) -> Bool {
+  is_weavable(widths, sections, piece, limit)
+    and takes_at_least(widths.size, sections, piece, limit)
+    and divide(piece.width_cm, limit).widths() returns even
+    and ((is_a_move(widths, even, sections, piece, limit)
+        and is_as_preferred(widths, even, sections, piece, limit))
+      or has_no_move(even, sections, piece, limit))
+}
+
+// Returns the panels' widths, from left to right.
+pub fn keep_stripes_whole(sections: [Section], piece: Piece, limit: Length) -> List<Length> {
+  proved require width_across(sections) == piece.width_cm.units
+
+  claim if succeeds {
+    keeps_stripes_whole(result, sections, piece, limit) and result.size <= 100
+  }
+
+  claim if fails Problem(problem) { has_problem(sections, piece, limit, problem) }
+
+  even = divide(piece.width_cm, limit)
+  proof the_width_takes_at_least(even.count, sections, piece, limit)
+
+  // Too many panels aren't refused here, since a stripe that's too wide is named first.
+  if even.count <= max_layout_panels
+      and move_to_edges(even.widths(), sections, piece, limit) is some(moved) {
+    return moved
+  }
+
+  divide_afresh(sections, piece, limit)
+}
+
+proof fn the_width_takes_at_least(count: Int, sections: [Section], piece: Piece, limit: Length) {
+  require (count - 1) * limit.units < piece.width_cm.units
+
+  claim takes_at_least(count, sections, piece, limit)
+
+  prove every widths: List<Length> {
+    if is_weavable(widths, sections, piece, limit) { widths.size >= count }
+  } by {
+    prove joined_width(widths) <= widths.size * limit.units
+  }
+}
+
+fn divide_afresh(sections: [Section], piece: Piece, limit: Length) -> List<Length> {
+  proved require width_across(sections) == piece.width_cm.units
+
+  claim if succeeds {
+    is_weavable(result, sections, piece, limit) and result.size <= 100
+  }
+
+  claim if succeeds { takes_at_least(result.size, sections, piece, limit) }
+  claim if fails Problem(problem) { has_problem(sections, piece, limit, problem) }
+
+  spans = stripe_spans(sections, piece)
+  if spans.first_where(span => span.right - span.left > limit.units) is some(wide) {
+    prove outruns_a_panel(wide.left, sections, piece, limit)
+    prove every widths: List<Length> { not is_weavable(widths, sections, piece, limit) } by {
+      no_seam_passes_a_wide_stripe(widths.size, widths, wide.left, sections, piece, limit)
+    }
+
+    fail Problem.stripe_wider_than_limit(wide.color.value)
+  }
+
+  prove every widths: List<Length> {
+    if is_weavable(widths, sections, piece, limit) {
+      is_a_division(seams_of(widths), spans, piece.width_cm, limit)
+    }
+  }
+
+  widths_between(place_seams(spans, piece.width_cm, limit))
+}
+
+proof fn no_seam_passes_a_wide_stripe(
+  count: Int,
+  widths: [Length],
+  left: Int,
+  sections: [Section],
+  piece: Piece,
+  limit: Length,
+) {
+  require 0 <= count <= widths.size, left >= 0, outruns_a_panel(left, sections, piece, limit)
+
+  claim if is_weavable(widths, sections, piece, limit) { seam_after(count, widths) <= left }
+
+  if count > 0 {
+    no_seam_passes_a_wide_stripe(count - 1, widths, left, sections, piece, limit)
+  }
+}
+
+// Takes the panels' widths from left to right, and returns them once the seams have moved.
+fn move_to_edges(
+  widths: [Length],
+  sections: [Section],
+  piece: Piece,
+  limit: Length,
+) -> List<Length>? {
   proved require width_across(sections) == piece.width_cm.units
   proved require joined_width(widths) == piece.width_cm.units
   proved require (widths.size - 1) * limit.units < piece.width_cm.units
 
-  claim if succeeds { joined_width(result) == piece.width_cm.units }
-  claim if succeeds {
-    is_a_move(result, widths, sections, piece, limit)
-      and is_as_preferred(result, widths, sections, piece, limit)
-  }
-
-  claim succeeds or fails :no_room_to_move_seams
-  claim if fails {
-    every moved: List<Length> { not is_a_move(moved, widths, sections, piece, limit) }
+  claim if result is some(moved) {
+    is_weavable(moved, sections, piece, limit)
+      and is_a_move(moved, widths, sections, piece, limit)
+      and is_as_preferred(moved, widths, sections, piece, limit)
+  } else {
+    has_no_move(widths, sections, piece, limit)
   }
 
   choices = choices_for(seams_around(widths), sections, piece)
@@ -93,7 +224,7 @@ pub fn keep_stripes_whole(
     }
   }
 
-  seams = choose(choices, limit)
+  seams = try choose(choices, limit)
   prove every at in 0..=widths.size {
     choices.map(choice => choice.preferred)[at]
       == preferred_edge(seam_after(at, widths), sections, piece)
@@ -105,6 +236,10 @@ pub fn keep_stripes_whole(
   prove every at in 1..seams.size { seams[at - 1] < seams[at] } by {
     panels_reach_no_further(0, at - 1, seams, limit)        // the panels before this one
     panels_reach_no_further(at, widths.size, seams, limit)  // and those after it
+  }
+
+  prove every at, seam in seams { not cuts_a_stripe(seam, sections, piece) } by {
+    an_edge_cuts_no_stripe(seam_after(at, widths), sections, piece)
   }
 
   widths_between(seams)
@@ -133,19 +268,19 @@ proof fn panels_reach_no_further(from: Int, to: Int, seams: [Int], limit: Length
 }
 
 // From left to right, each seam gets the edge that it prefers if all the panels can still fit.
-fn choose(choices: [Choice], limit: Length) -> List<Int> {
+fn choose(choices: [Choice], limit: Length) -> List<Int>? {
   proved require every choice in choices { min(choice.preferred, choice.other) >= 0 }
   proved require choices.size >= 1 and choices[0].preferred == choices[0].other
 
   spec wished = choices.map(choice => choice.preferred)
 
-  claim if succeeds { is_a_fit(result, choices, limit) }
-  claim if succeeds and panels_fit(wished, limit) { result == wished }
-  claim if fails {
-    fails :no_room_to_move_seams and every other: List<Int> { not is_a_fit(other, choices, limit) }
+  claim if result is some(chosen) {
+    is_a_fit(chosen, choices, limit) and (chosen == wished or not panels_fit(wished, limit))
+  } else {
+    every other: List<Int> { not is_a_fit(other, choices, limit) }
   }
 
-  var seams = leftmost_fit(choices, limit)
+  var seams = try leftmost_fit(choices, limit)
 
   // A seam can only move right from there, which narrows the panel after it.
   for at in 1..seams.size {
@@ -162,15 +297,14 @@ fn choose(choices: [Choice], limit: Length) -> List<Int> {
 }
 
 // Puts each seam on its left edge, unless that makes the panel after it too wide.
-fn leftmost_fit(choices: [Choice], limit: Length) -> List<Int> {
+fn leftmost_fit(choices: [Choice], limit: Length) -> List<Int>? {
   proved require every choice in choices { min(choice.preferred, choice.other) >= 0 }
   proved require choices.size >= 1
 
-  claim succeeds or fails :no_room_to_move_seams
-  claim if succeeds { is_a_fit(result, choices, limit) }
+  claim if result is some(leftmost) { is_a_fit(leftmost, choices, limit) }
   claim every other: List<Int> {
     if is_a_fit(other, choices, limit) {
-      succeeds and every at, seam in result { seam <= other[at] }
+      result is some(leftmost) and every at, seam in leftmost { seam <= other[at] }
     }
   }
 
@@ -186,7 +320,7 @@ fn leftmost_fit(choices: [Choice], limit: Length) -> List<Int> {
 
     if seams[at + 1] - seams[at] > limit.units {
       seams[at] = max(choices[at].preferred, choices[at].other)
-      if seams[at + 1] - seams[at] > limit.units { fail Problem.no_room_to_move_seams }
+      if seams[at + 1] - seams[at] > limit.units { return none }
     }
   }
 

@@ -1,4 +1,3 @@
-import ./panels { divide }
 import ./piece { Layout }
 import ./samples { group_of, plain_cloth }
 import ./sections { spread }
@@ -7,19 +6,24 @@ import ./sections { spread }
 fn moved(stripes: [(Str, Length)], width: Length, limit: Length) -> List<Length> {
   piece = Piece { ..plain_cloth(), width_cm: width, warp_threads_per_cm: 100 }
   across = spread(Layout { groups: [group_of(stripes)] }, piece)
-  keep_stripes_whole(divide(width, limit).widths(), across, piece, limit)
+  keep_stripes_whole(across, piece, limit)
 }
 
 test "a seam may move until a panel is just at her limit" {
   expect moved([("white", 28), ("red", 5)], width: 60, limit: 32) == [28, 32]
-  expect moved([("white", 28), ("red", 5)], width: 60, limit: 31.99) fails :no_room_to_move_seams
+  expect moved([("white", 28), ("red", 5)], width: 60, limit: 31.99) == [20, 20, 20]
 }
 
 test "a stripe that's wider than her limit can't be kept whole, unless it's the ground's color" {
-  expect moved([("red", 42.01)], width: 60, limit: 42) fails :no_room_to_move_seams
-  expect moved([("red", 60)], width: 60, limit: 42) fails :no_room_to_move_seams
+  expect moved([("red", 42.01)], width: 60, limit: 42) fails :stripe_wider_than_limit("red")
+  expect moved([("red", 60)], width: 60, limit: 42) fails :stripe_wider_than_limit("red")
   expect moved([("white", 60)], width: 60, limit: 42) == [30, 30]
   expect moved([("red", 42)], width: 42, limit: 42) == [42]
+}
+
+test "the leftmost stripe that's too wide is named, and neighbors of one color are one stripe" {
+  stripes: [(Str, Length)] = [("red", 42), ("blue", 21), ("blue", 22), ("red", 50)]
+  expect moved(stripes, width: 150, limit: 42) fails :stripe_wider_than_limit("blue")
 }
 
 test "if two seams can't both have their nearer edges, the left one chooses first" {
@@ -37,9 +41,9 @@ test "two seams in one stripe go to its two edges" {
   expect moved([("white", 29), ("red", 40)], width: 90, limit: 42) == [29, 40, 21]
 }
 
-// NOTES.md asks the owner about this.
-test "a seam that cuts no stripe isn't moved to make room for another" {
-  expect moved([("white", 37), ("red", 6)], width: 120, limit: 42) fails :no_room_to_move_seams
+test "a seam that cuts no stripe moves only if that's needed to make room" {
+  expect moved([("white", 37), ("red", 6)], width: 120, limit: 43) == [43, 37, 40]
+  expect moved([("white", 37), ("red", 6)], width: 120, limit: 42) == [37, 41.5, 41.5]
 }
 
 test "a seam moves in the widest piece" {
@@ -50,7 +54,7 @@ test "a seam moves in the widest piece" {
 }
 
 // The rest compares that with a model, which paints the cloth a hundredth of a centimeter at a time
-// and tries every choice of edges.
+// and tries every choice of edges, and then every place for each seam.
 
 type Dye = white | red | blue
 type Sliver = Int where 1 <= it <= 9
@@ -66,7 +70,7 @@ fn places_for(seam: Int, cloth: [Dye]) -> List<Int> {
   [left, right].sorted_by(edge => ((edge - seam).abs(), (2 * edge - cloth.size).abs(), edge))
 }
 
-fn modeled(cloth: [Dye], limit: Int) -> List<Int>? {
+fn modeled_move(cloth: [Dye], limit: Int) -> List<Int>? {
   var even = List.filled(cloth.size.ceil_div(limit), 0)
   for unit in 0..cloth.size { even[unit % even.size] += 1 }
 
@@ -81,7 +85,29 @@ fn modeled(cloth: [Dye], limit: Int) -> List<Int>? {
     .first_where(widths => widths.all(width => 0 < width <= limit))
 }
 
-test "the seams go where the model puts them, at each limit that gives up to six panels" (
+fn modeled_afresh(cloth: [Dye], limit: Int) -> List<Int> {
+  // By place, the fewest panels from there to the right edge. A place inside a stripe has no entry.
+  var fewest = Map.of_pairs([(cloth.size, 0)])
+  for place in reverse 0..cloth.size {
+    if place > 0 and places_for(place, cloth) != [place] { continue }
+    counts = List.filled_by(limit, i => place + i + 1).filter_map(next => fewest.get(next))
+    fewest[place] = 1 + (counts.min() else panic("no stripe is wider than the limit"))
+  }
+
+  var widths = List<Int>()
+  for remaining in reverse 1..=fewest[0] {
+    from = widths.sum()
+    share = (cloth.size - from).ceil_div(remaining)
+    fitting = List
+      .filled_by(limit, i => i + 1)
+      .filter(width => fewest.get(from + width) is some(count) and count < remaining)
+    widths.push(fitting.sorted_by(width => ((width - share).abs(), width))[0])
+  }
+
+  widths
+}
+
+test "the seams go where the model puts them, at each limit down to a sixth of the width" (
   first: (Dye, Sliver),
   rest: List<(Dye, Sliver)>,
   ground: Sliver?,
@@ -94,11 +120,14 @@ test "the seams go where the model puts them, at each limit that gives up to six
 
   cloth.grow_by(ground else 0, :white)
   full = Cm.units(cloth.size)
+  runs = cloth.chunks_by(dye => dye).list()
   for limit in cloth.size.ceil_div(6)..=cloth.size {
-    if modeled(cloth, limit) is some(widths) {
-      expect moved(stripes, full, Cm.units(limit)).map(width => width.units) == widths
+    if runs.first_where(run => run[0] != :white and run.size > limit) is some(wide) {
+      expect moved(stripes, full, Cm.units(limit)) fails :stripe_wider_than_limit(color)
+        and color == wide[0].name
     } else {
-      expect moved(stripes, full, Cm.units(limit)) fails :no_room_to_move_seams
+      widths = modeled_move(cloth, limit) else modeled_afresh(cloth, limit)
+      expect moved(stripes, full, Cm.units(limit)).map(width => width.units) == widths
     }
   }
 }

@@ -74,10 +74,16 @@ sed 's/"groups"/"whole_stripes": true, &/' laid_out > whole
 code=0
 "$PROGRAM" whole --weaver changing --collective collective > out 2> err || code=$?
 [ "$code" = 2 ]
-grep -q 'would make a panel wider' err
+grep -q 'takes more than 100 panels' err
 
 sed 's/: 10000000,/: 10000099,/' changing > wider
 "$PROGRAM" whole --weaver wider --collective collective > out
 grep -Eq '^  10000099.00 cm wide +1$' out
 grep -Eq '^  9999999.00 cm wide +99$' out
 grep -Eq '^  color changes +165:01$' out
+
+# On this loom the width alone takes 99 panels, but those hold only 9,999 whole stripes. So every seam
+# is placed afresh, and she gets the same 100 panels.
+sed 's/: 10000000,/: 10101011,/' changing > widest
+"$PROGRAM" whole --weaver widest --collective collective > afresh
+cmp out afresh

@@ -582,17 +582,6 @@ test "she needs no speed for a color change that a moved seam takes away" with s
   })
 }
 
-test "a piece is refused if its moved seams wouldn't fit her loom" with scenarios {
-  with_examples(() => {
-    too_wide = refusal(
-      2,
-      `moving the seams for "whole_stripes" would make a panel wider than the weaver's limit`,
-    )
-    expect price_whole("84", [("white", "41"), ("red", "2")]) == too_wide
-    expect price_whole("60", [("red", "43")]) == too_wide
-  })
-}
-
 test "a huipil gets a fifth panel only if four can't keep its stripes whole" with scenarios {
   with_examples(() => {
     write_file("piece", huipil_with_whole_stripes("true"))
@@ -622,6 +611,8 @@ test "seams are placed afresh if moving them to their stripes' edges doesn't fit
 
     expect planned_widths(price_whole("83.99", [("white", "40"), ("red", "5")]))
       == ["28.00", "28.00", "27.99"]
+    expect planned_widths(price_whole("84", [("white", "41"), ("red", "2")]))
+      == ["28.00", "28.00", "28.00"]
   })
 }
 
@@ -634,6 +625,7 @@ test "a piece lacks room only for a stripe that's too wide, or else past 100 pan
       == ["25.00", "42.00", "33.00"]
     expect price_whole("4200", [("white", "40"), ("red", "5")])
       == refusal(2, "the layout takes more than 100 panels")
+    expect price_whole("60", [("red", "43")]) == too_wide
     expect price_whole("4200.01", [("red", "42.01")]) == too_wide
   })
 }
