@@ -28,7 +28,8 @@ awk 'BEGIN {
 cat > weaver <<'END'
 {
   "max_panel_width_cm": 0.1, "warp_threads_per_hour": 800, "setup_minutes_per_panel": 90,
-  "rows_per_hour": 100, "seam_cm_per_hour": 50, "pattern_cm2_per_hour": { "birds": 40 }
+  "rows_per_hour": 100, "seam_cm_per_hour": 50, "pattern_cm2_per_hour": { "birds": 40 },
+  "color_changes_per_hour": 60
 }
 END
 
@@ -36,6 +37,9 @@ END
 grep -Eq '^  0.10 cm wide +1000000$' out
 grep -Eq '^  total +2050000$' out
 [ "$(grep -Ec '^  pattern: birds +2500:00$' out)" = 100000 ]
+
+# Each stripe but the ground's has two color changes, which take her a minute each.
+grep -Eq '^  color changes +3333:18$' out
 
 # Each color has 20.5 threads' worth of width, and the printed counts still add up.
 [ "$(awk '/^Yarn/ { exit } /^  c[0-9]/ { sum += $2 } END { print sum }' out)" = 2050000 ]
@@ -60,7 +64,7 @@ awk 'BEGIN {
   for (i = 0; i < 10000; i++) printf "%s{\"color\": \"c%d\", \"width_cm\": 99999.99}", i ? "," : "", i
   print "]}]}}"
 }' > laid_out
-sed 's/: 0.1,/: 10000000, "color_changes_per_hour": 60,/' weaver > changing
+sed 's/: 0.1,/: 10000000,/' weaver > changing
 "$PROGRAM" laid_out --weaver changing --collective collective > out
 [ "$(grep -c '^Panel [0-9]' out)" = 100 ]
 [ "$(awk '/^Panel 1:/, /^Yarn/ { if (/^  c[0-9]/) sum += $2 } END { printf "%.0f", sum }' out)" = 20500000000 ]
