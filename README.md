@@ -172,6 +172,31 @@ In your own project, run `stet add DIR weavers/fairprice`, where DIR is this fol
 - Their `sell(:retail, 30)` and `sell_at(2500)` split a sale, or fail with `Unaffordable`.
 - `describe(quote)` and `describe_sale(sale)` lay them out as text.
 
+### Reading the files
+**Read them with `json.decode_strict`, and never with `json.decode` or `json.try_decode`.** Those two skip
+a field that they don't know, so a misspelling can leave her work unpaid. With `bandas` for `bands`, the
+huipil's wage would be 777.98 and not 1655.78, and `Quote.new` couldn't tell. This is
+[examples/from_files.stet](examples/from_files.stet), to run in the folder that has the files:
+
+    import weavers/fairprice { Collective, Piece, Quote, Weaver }
+    import io
+    import json { Json }
+
+    fn load<T: Json + Owned>(path: Path) -> T {
+      json.decode_strict<T>(io.read(path))  // json.decode would skip a misspelled field.
+    }
+
+    fn main() {
+      piece = load<Piece>("huipil-layout.json")
+      weaver = load<Weaver>("weaver.json")
+      collective = load<Collective>("collective.json")
+      Console.print("Her wage is {Quote.new(piece, weaver, collective).prices.wage}.")
+    }
+
+It prints "Her wage is 1655.78." With that misspelling, it fails with a `json.Error` that says "line 20:
+bandas isn't allowed here. Did you mean bands?" If an unknown field isn't close to a real one, the
+message gives its line and column in place of its name.
+
 ## What's proved, and what's tested
 These are proved of every quote that `Quote.new` makes, and of its refusals. That a sound piece does
 get a quote is only tested, since the proofs let any piece be refused as "too large".
@@ -232,6 +257,7 @@ Only tested, which is where those proofs stop:
 - That the command reads the files and its options as they're written, passes on the library's
   answer and exits with the right code.
 - That the report, the text of a refusal and examples/runner.stet print the right words and figures.
+- That the example of [reading the files](#reading-the-files) refuses a misspelled field.
 
 Checked at run time: that each number is in its range, a group has a stripe and a band has a color.
 The command refuses a bad value with exit 2. A program that passes one to the library, such as a
