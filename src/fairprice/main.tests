@@ -66,6 +66,21 @@ test "options that make no sense exit with 2" with scenarios {
   })
 }
 
+test "an option that's given twice is refused by name, even with the same value" with scenarios {
+  (options, name) = each(
+    ("--discount 50 --discount 10", "--discount"),
+    ("--discount=10 --discount 10", "--discount"),
+    ("--offer 100 --offer 2500", "--offer"),
+    ("--discount 5 --wholesale --wholesale", "--wholesale"),
+    ("--weaver weaver", "--weaver"),
+    ("--collective collective", "--collective"),
+  )
+
+  with_examples(() => {
+    expect price(options) == refusal(2, "{name} was given twice (see --help)")
+  })
+}
+
 test "a mistake in a file is named" with scenarios {
   with_examples(() => {
     expect price_changed("piece", `"bands"`, `"band"`)
