@@ -84,4 +84,5 @@ None.
   price.
 - A discount that's too large is refused, and is never cut down to fit.
 - A field that's unknown or repeated in a file is refused, as is a third decimal place.
+- `--help` prints the help and exits with 0, even if it's given twice.
 - No size or price has an upper limit, but a piece whose arithmetic would overflow is refused.

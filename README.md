@@ -26,7 +26,7 @@ It prints the panels, the threads and yarn by color, the hours for each task, an
 
 To see who gets what in one sale, add `--discount 20` (off retail), `--discount 10 --wholesale` or
 `--offer 2500`. It exits with 1 if that sale would underpay her, with 2 for a mistake in the input,
-and with 3 if the quote couldn't be written.
+such as an option that's given twice, and with 3 if the quote couldn't be written.
 
 Copy a piece, the weaver and the collective from examples/, and put in your own figures, since theirs
 are made up.

@@ -28,6 +28,23 @@ Options is cli.Cli {
   offer as "--offer PRICE"
 }
 
+fn read_options() -> Options {
+  options = cli.read<Options>("fairprice", reject_repeats: true)
+
+  // That only refuses a repeat of an option that takes a value, so flags are checked here.
+  var seen = Set<Text>()
+  for arg in Env.args() {
+    if arg == "--" { break }  // What follows is no option, even if it looks like one.
+    if seen.has(arg) {
+      fail cli.invalid("fairprice", "{system.unquoted_line(arg)} was given twice")
+    }
+
+    if arg.starts_with("--") { seen.add(arg) }
+  }
+
+  options
+}
+
 type BadFile { message: LogLine }
 
 // A misspelled field is refused, since skipping "bands" would leave that work unpaid.
@@ -62,7 +79,7 @@ fn run(options: Options) -> Text {
 }
 
 fn main() -> u8 {
-  options = cli.read<Options>("fairprice") catch e { return cli.report(e) }
+  options = read_options() catch e { return cli.report(e) }
   text = run(options) catch e {
     return match e {
       Unaffordable(refusal) => io.report(1, "fairprice: {system.unquoted_line(refusal.text())}")

@@ -81,6 +81,15 @@ test "an option that's given twice is refused by name, even with the same value"
   })
 }
 
+test "a file that's named like an option isn't a repeat of it" with scenarios {
+  with_examples(() => {
+    write_file("--wholesale", huipil)
+    sale = "--discount 5 --wholesale"
+    expect run_command("--weaver weaver --collective collective {sale} -- --wholesale")
+      == price(sale)
+  })
+}
+
 test "a mistake in a file is named" with scenarios {
   with_examples(() => {
     expect price_changed("piece", `"bands"`, `"band"`)
