@@ -1,48 +1,20 @@
 // Shows that a seam which cuts none of the woven sections cuts no stripe, whether as she entered it
 // or as its threads lie. Only proofs use this.
 
-import ./edges { cuts_a_stripe, cuts_section }
+import ./edges { cuts_a_stripe }
 import ./piece { Layout, Piece, count_across }
 import ./plan { a_section_gets_its_part, follows_the_sections, holder_of, start_of }
 import ./sections {
-  Section, SharedColor, hides_its_ground, holds_a_thread, layout_fits, left_stripes, sections_of,
-  width_across, woven_sections,
+  Section, SharedColor, holds_a_thread, layout_fits, left_stripes, sections_of, width_across,
+  woven_sections,
 }
 import ./spacing { Spacing, a_stretch_gets_its_part, all_centers_are_inside, centers_before }
-
-proof fn only_a_hidden_grounds_color_differs(at: Int, layout: Layout, piece: Piece) {
-  spec entered = sections_of(layout, piece)
-  spec woven = woven_sections(layout, piece)
-
-  require 0 <= at <= entered.size
-
-  claim woven.size == entered.size and width_across(woven[..at]) == width_across(entered[..at])
-  claim if at < entered.size {
-    woven[at].width == entered[at].width
-      and if hides_its_ground(layout, piece) and at == left_stripes(layout).size {
-        entered[at].color.value == piece.ground_color and woven[at].color == woven[at - 1].color
-      } else {
-        woven[at].color == entered[at].color
-      }
-  }
-
-  if at > 0 { only_a_hidden_grounds_color_differs(at - 1, layout, piece) }
-}
 
 pub proof fn a_hidden_ground_only_adds_cuts(seam: Int, layout: Layout, piece: Piece) {
   spec entered = sections_of(layout, piece)
   spec woven = woven_sections(layout, piece)
 
   claim if cuts_a_stripe(seam, entered, piece) { cuts_a_stripe(seam, woven, piece) }
-
-  prove every at in 0..entered.size {
-    if cuts_section(seam, at, entered, piece) {
-      at < woven.size and cuts_section(seam, at, woven, piece)
-    }
-  } by {
-    only_a_hidden_grounds_color_differs(at, layout, piece)
-    only_a_hidden_grounds_color_differs(max(at - 1, 0), layout, piece)
-  }
 }
 
 // Whether these are the colors of the layout's threads.
@@ -81,8 +53,6 @@ proof fn a_woven_section_has_its_threads(
 
   claim if 0 < at < woven.size - 1 { from < to or woven[at].color == woven[at - 1].color }
 
-  only_a_hidden_grounds_color_differs(at, layout, piece)
-  only_a_hidden_grounds_color_differs(at + 1, layout, piece)
   a_section_gets_its_part(at, entered, piece, spacing.threads)
   prove from == start_of(at, entered, spacing) and to == start_of(at + 1, entered, spacing)
   prove count_across(piece.width_cm, piece.warp_threads_per_cm) returns threads
@@ -114,7 +84,6 @@ pub proof fn a_seam_between_like_threads_cuts(
       and colors[next - 1] == colors[next]
       and colors[next].value != piece.ground_color {
     all_centers_are_inside(spacing)
-    only_a_hidden_grounds_color_differs(woven.size, layout, piece)
     at = holder_of(next - 1, woven.size, woven, spacing)
     a_woven_section_has_its_threads(at, colors, layout, piece, spacing)
     if seam <= width_across(woven[..at]) {
@@ -147,16 +116,12 @@ proof fn the_color_runs_past_the_seam(
   claim cuts_a_stripe(seam, woven, piece)
 
   right = width_across(woven[..at + 1])
-  if seam < right {
-    prove cuts_section(seam, at, woven, piece)
-  } else {
+  if seam >= right {
     all_centers_are_inside(spacing)
     a_stretch_gets_its_part(right, seam, spacing)
     a_woven_section_has_its_threads(at + 1, colors, layout, piece, spacing)
     prove woven[at + 1].color == woven[at].color
-    if seam == right {
-      prove cuts_section(seam, at + 1, woven, piece)
-    } else {
+    if seam > right {
       the_color_runs_past_the_seam(at + 1, seam, colors, layout, piece, spacing)
     }
   }

@@ -16,7 +16,7 @@ pub spec fn cuts_a_stripe(seam: Int, sections: [Section], piece: Piece) -> Bool 
   any at in 0..sections.size { cuts_section(seam, at, sections, piece) }
 }
 
-pub spec fn cuts_section(seam: Int, at: Int, sections: [Section], piece: Piece) -> Bool {
+spec fn cuts_section(seam: Int, at: Int, sections: [Section], piece: Piece) -> Bool {
   require 0 <= at < sections.size
 
   left = width_across(sections[..at])
@@ -105,7 +105,6 @@ pub fn stripe_spans(sections: [Section], piece: Piece) -> List<Span> {
   var spans = List<Span>(), left = 0
   for at, section in sections {
     invariant left == width_across(sections[..at]) and are_in_order(spans, left)
-    invariant every span in spans { begins_a_section(span, sections) }
     invariant if at > 0 and sections[at - 1].color.value != piece.ground_color {
       spans.size > 0 and spans[spans.size - 1].right == left
     }

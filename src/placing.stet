@@ -43,7 +43,6 @@ pub fn place_seams(spans: [Span], width: Length, limit: Length) -> List<Int> {
 
   var seams: List<Int> = [0]
   for done in 0..panel_count {
-    invariant seams.size == done + 1 and seams[0] == 0
     invariant every seam in seams { 0 <= seam <= width.units and not is_inside(seam, spans) }
     invariant every at in 1..seams.size { 0 < seams[at] - seams[at - 1] <= limit.units }
 
@@ -53,7 +52,6 @@ pub fn place_seams(spans: [Span], width: Length, limit: Length) -> List<Int> {
 
     from = seams[done]
     remaining = panel_count - done
-    prove width.units - from <= remaining * limit.units
     aim = from + (width.units - from).ceil_div(remaining)
     prove aim - from <= limit.units and aim <= width.units
     seams.push(nearest_seam(max(aim, starts[remaining - 1]), from, spans, width, limit))

@@ -98,7 +98,6 @@ pub proof fn panels_hold_the_threads_before_a_seam(
   claim panels[..count].sum(panel => threads_in(panel.runs))
     == centers_before(joined_width(widths[..count]), spacing)
 
-  all_centers_are_inside(spacing)
   if count > 0 {
     panels_hold_the_threads_before_a_seam(count - 1, panels, widths, spacing)
   }

@@ -164,7 +164,6 @@ fn divide_afresh(sections: [Section], piece: Piece, limit: Length) -> List<Lengt
 
   spans = stripe_spans(sections, piece)
   if spans.first_where(span => span.right - span.left > limit.units) is some(wide) {
-    prove outruns_a_panel(wide.left, sections, piece, limit)
     prove every widths: List<Length> { not is_weavable(widths, sections, piece, limit) } by {
       no_seam_passes_a_wide_stripe(widths.size, widths, wide.left, sections, piece, limit)
     }

@@ -44,7 +44,7 @@ pub spec fn sections_of(layout: Layout, piece: Piece) -> [Section] {
 }
 
 // Whether the ground is between two stripes, and gets no thread.
-pub spec fn hides_its_ground(layout: Layout, piece: Piece) -> Bool {
+spec fn hides_its_ground(layout: Layout, piece: Piece) -> Bool {
   from = width_across(left_stripes(layout))
   to = from + ground_width(layout, piece)
   right_stripes(layout).size > 0
@@ -127,12 +127,10 @@ pub fn as_woven(take sections: List<Section>, layout: Layout, piece: Piece) -> L
   middle = sections.size / 2
   if not layout.mirrored or middle == 0 or sections.size % 2 == 0 { return sections }
 
-  prove sections[..middle] == left_stripes(layout)
   threads = count_across(piece.width_cm, piece.warp_threads_per_cm)
   spacing = Spacing { width: piece.width_cm, threads }
   ground = sections[middle].width.units
   from = (piece.width_cm.units - ground) / 2
-  prove from == width_across(left_stripes(layout))
   if spacing.threads_before(from) == spacing.threads_before(from + ground) {
     sections[middle].color = sections[middle - 1].color
   }
