@@ -55,7 +55,8 @@ None.
 - If her limit doesn't let every seam have the edge that it prefers, the seams choose from left to
   right. Each gets its preferred edge if the seams after it can still make every panel fit. If no
   choice of edges fits, all the seams are placed afresh, as README.md says.
-- A panel has no least width. One that gets no thread is still priced, and has no runs and no color changes.
+- A panel has no least width. One that gets no thread is still priced, and has no runs and no color
+  changes.
 - A layout's stripe takes no `count`.
 - A run is all the neighboring threads of one color in a panel, and is never empty. Each run after a
   panel's first is a color change.

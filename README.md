@@ -209,6 +209,7 @@ get a quote is only tested, since the proofs let any piece be refused as "too la
   of every thread at the pace that she measured. Giving it never lowers her hours or her wage, and
   changes no task's time but warping.
 - **Panels.** None is wider than her limit, they add up to the piece's width, and fewer wouldn't do.
+  With `whole_stripes`, that means that fewer would be too wide or would cut a stripe.
 - **Threads.** The counts are whole numbers, and those by color add up to the total. Each color of
   the warp is listed once. Without a layout, each color is less than one thread from its exact part
   by width, and has at least one thread for each of its stripes.
@@ -224,8 +225,8 @@ get a quote is only tested, since the proofs let any piece be refused as "too la
 - **Moving seams.** If some choice of edges fits her limit, a seam that would have cut a stripe moves
   to an edge of it, and the others stay. Each takes the [nearer edge](#keeping-stripes-whole), if all
   the panels then fit. Wherever the seams go, neither the yarn nor the color of any thread changes.
-- **Room for whole stripes.** If 100 panels or fewer can fit her limit and keep every stripe whole, the
-  piece isn't refused for lack of room, and it gets the fewest that do.
+- **Room for whole stripes.** If 100 panels or fewer can fit her limit and keep every stripe whole, a
+  piece with `whole_stripes` isn't refused for lack of room, and it gets the fewest that do.
 - **Yarn.** Each color is bought once. Its meters are what the warp, the weft and the bands take of
   it, with the waste, and its cost is at the collective's price. Both are rounded up, to a meter and a
   centavo. Every color in the weft, a stripe or a band gets at least a meter, and so does the ground
