@@ -112,8 +112,10 @@ lowest price is 1955.51.
 
 Each thread goes to the stripe and the panel that hold its center. So each stripe and each panel is
 one thread at most from its part by width, but a color with many stripes can be further off: here
-añil has 228 threads, where its part is 230.4. **Equal stripes may differ by a thread.** To avoid
-that, make the piece and every stripe a whole number of threads wide, so that each width times
+añil has 228 threads, where its part is 230.4. **Very fine stripes can leave a color 31% from its
+part.** On a cloth that's 30 cm wide, at 24 threads to the cm, red 0.06 and white 0.19 repeated 120
+times give red 120 threads, where its part is 172.8. **Equal stripes may differ by a thread,** too. To
+avoid both, make the piece and every stripe a whole number of threads wide, so that each width times
 `warp_threads_per_cm` is a whole number. At 24 threads to the cm, use multiples of 0.25 cm.
 
 ## Keeping stripes whole
@@ -156,6 +158,9 @@ plan. The changes take 0:51 and not 0:54, and the lowest price is 2223.63 and no
   the panels fit, and in a tie it goes left.
 - The piece is refused for lack of room only if a stripe is wider than her limit, or else if it takes
   more than 100 panels. The refusal names the color of the leftmost such stripe.
+
+**A panel has no least width,** so check the plan for one that's too narrow to weave. At a limit of 42,
+a cloth that's 43 cm wide, with white 1, red 41 and white 1, gets panels of 1.00 and 42.00 cm.
 
 ## The library
 In your own project, run `stet add DIR weavers/fairprice`, where DIR is this folder. Then start from

@@ -70,6 +70,13 @@ test "equal stripes may differ by a thread, unless every width is a whole number
     == ["red 18, blue 12, red 18, blue 12, red 18, blue 12, white 30"]
 }
 
+// README.md gives this warning.
+test "very fine stripes can leave a color 31% from its part" {
+  layout = Layout { groups: [group_of([("red", 0.06), ("white", 0.19)], repeat: 120)] }
+  (threads, _) = drawn(layout, width: 30, limit: 42, density: 24)
+  expect counts(threads) == [("red", 120), ("white", 600)]  // Red's part is 172.8.
+}
+
 // The rest compares the plan with a model that places one thread at a time. Its widths are in
 // hundredths of a centimeter, and are small so that a center often lands on an edge or a seam.
 

@@ -46,6 +46,11 @@ test "a seam that cuts no stripe moves only if that's needed to make room" {
   expect moved([("white", 37), ("red", 6)], width: 120, limit: 42) == [37, 41.5, 41.5]
 }
 
+// README.md gives this warning.
+test "a panel has no least width" {
+  expect moved([("white", 1), ("red", 41), ("white", 1)], width: 43, limit: 42) == [1, 42]
+}
+
 test "a seam moves in the widest piece" {
   half = Int.max_value() / 2
   wider = Cm.units(half + 9)
