@@ -1,10 +1,18 @@
 // These tests run the real main on a simulated machine, with the files in examples/.
 import server/scenarios { CommandResult, read_file, run_command, write_file }
+import ./helpers { refusal, tables }
 
 const huipil: [u8] = embed "../../examples/huipil.json"
 const laid_out_huipil: [u8] = embed "../../examples/huipil-layout.json"
 const her_speeds: [u8] = embed "../../examples/weaver.json"
 const its_terms: [u8] = embed "../../examples/collective.json"
+
+// Each run has a machine of its own, so nothing carries over to the next.
+pub fn run_on(files: [(Str, [u8])], arguments: Str) -> CommandResult {
+  var outcome = CommandResult {}
+  scenarios.run(main, autostart: false, files: files, () => { outcome = run_command(arguments) })
+  outcome
+}
 
 fn with_examples(scene: fn()) {
   files: [(Str, [u8])] = [("piece", huipil), ("weaver", her_speeds), ("collective", its_terms)]
@@ -23,10 +31,6 @@ fn price_changed(file: Str, from: Str, to: Str) -> CommandResult {
   outcome = price()
   write_file(file, original)
   outcome
-}
-
-fn refusal(exit_code: u8, message: Str) -> CommandResult {
-  CommandResult { exit_code, stderr: "fairprice: {message}\n" }
 }
 
 test "a sale that's asked for is printed after the quote" with scenarios {
@@ -87,44 +91,6 @@ test "a file that's named like an option isn't a repeat of it" with scenarios {
     sale = "--discount 5 --wholesale"
     expect run_command("--weaver weaver --collective collective {sale} -- --wholesale")
       == price(sale)
-  })
-}
-
-test "a mistake in a file is named" with scenarios {
-  with_examples(() => {
-    expect price_changed("piece", `"bands"`, `"band"`)
-      == refusal(2, "piece: line 13: band isn't allowed here. Did you mean bands?")
-    expect price_changed("piece", `["gold"]`, "[]")
-      == refusal(2, `piece: "bands[1].colors": needs at least one color`)
-    expect price_changed("piece", "0.8", "0.825")
-      == refusal(2, `piece: "stripes[1].width_cm": must have at most 2 digits after the point`)
-    expect price_changed("weaver", "42", "0")
-      == refusal(2, `weaver: "max_panel_width_cm": must be more than 0`)
-    expect price_changed("weaver", `"birds": 30`, `"birds": 0`)
-      == refusal(2, `weaver: "pattern_cm2_per_hour.*, line 8": must be more than 0`)
-    expect price_changed("collective", "16.50", "0")
-      == refusal(2, `collective: "hourly_rate": must be more than 0`)
-    expect price_changed("collective", "12", "100")
-      == refusal(2, `collective: "share_percent": must be at least 0 and less than 100`)
-    expect price_changed("collective", `"red"`, `"white"`)
-      == refusal(2, `collective: "yarns.*, line 9": appears twice`)
-  })
-}
-
-test "a piece that can't be priced says why" with scenarios {
-  with_examples(() => {
-    expect price_changed("piece", "90", "27.59")
-      == refusal(2, "the stripes add up to more than the piece's width")
-    expect price_changed("piece", "0.8", "0.04")
-      == refusal(2, `a stripe of "añil" is narrower than one thread`)
-    expect price_changed("piece", "130", "33.99")
-      == refusal(2, "the bands add up to more than the piece's length")
-    expect price_changed("weaver", "birds", "deer")
-      == refusal(2, `the weaver has no speed for the pattern "birds"`)
-    expect price_changed("collective", "gold", "silver")
-      == refusal(2, `the collective has no price for the yarn "gold"`)
-    expect price_changed("piece", "130", "90000000000000000")
-      == refusal(2, "the numbers are too large to price exactly")
   })
 }
 
@@ -207,16 +173,6 @@ test "a long warp's time is rounded up once, at the end" with scenarios {
   })
 }
 
-test "a timed warp that isn't a length is refused by name" with scenarios {
-  with_examples(() => {
-    field = `weaver: "timed_warp_cm"`
-    expect price_timed_on("0") == refusal(2, "{field}: must be more than 0")
-    expect price_timed_on("-5") == refusal(2, "{field}: must be more than 0")
-    expect price_timed_on("100.005")
-      == refusal(2, "{field}: must have at most 2 digits after the point")
-  })
-}
-
 test "a piece without a layout has no plan" with scenarios {
   with_examples(() => {
     expect price().stdout == """
@@ -258,13 +214,6 @@ test "a piece without a layout has no plan" with scenarios {
 
       """
   })
-}
-
-// The rows of each table whose heading starts with this word, as in "red 22, white 8, total 30".
-fn tables(outcome: CommandResult, title: Str) -> List<Text> {
-  outcome.stdout.split_text("\n\n")
-    .filter(text => text.starts_with("{title} "))
-    .map(text => text.lines()[1..].map(line => line.words().list().join(" ")).join(", "))
 }
 
 fn lowest_price(outcome: CommandResult) -> Text { tables(outcome, "Prices")[0].words().list()[1] }
@@ -449,38 +398,6 @@ test "a layout may have 10,000 stripes in 100 panels, and no more of either" wit
   })
 }
 
-test "a layout that can't be priced says why" with scenarios {
-  with_examples(() => {
-    write_file("piece", laid_out_huipil)
-    stripes = json.parse(huipil).at("stripes").json()
-    expect price_changed("piece", `"bands"`, "\"stripes\": {stripes}, \"bands\"")
-      == refusal(2, "give a layout or stripes, and not both")
-    expect price_changed("piece", `"bands"`, `"stripes": [], "bands"`) == price()
-
-    expect price_cloth("10.49", borders)
-      == refusal(2, "the stripes add up to more than the piece's width")
-    expect tables(price_cloth("10.50", borders), "Warp") == ["red 44, gold 20, añil 41, total 105"]
-
-    expect price_cloth("50.1", borders).exit_code == 0
-    expect price_changed("piece", "0.5", "0.09")
-      == refusal(2, `a stripe of "gold" is narrower than one thread`)
-    expect price_changed("piece", "gold", "silver")
-      == refusal(2, `the collective has no price for the yarn "silver"`)
-    expect price_changed("piece", `"repeat": 2`, `"repeat": 0`)
-      == refusal(2, `piece: "layout.groups[1].repeat": must be at least 1`)
-    expect price_changed("piece", `"repeat": 2`, `"repeat": 1000000000000`)
-      == refusal(2, "the layout has more than 10,000 stripes in all")
-    expect price_changed("piece", "\n] }", `, { "stripes": [] }] }`)
-      == refusal(2, `piece: "layout.groups[2].stripes": needs at least one stripe`)
-    expect price_changed("piece", "2.25", `2.25, "count": 2`) == refusal(
-      2,
-      `piece: "layout.groups[0].stripes[0]": line 4: the name at column 53 isn't allowed here`,
-    )
-    expect price_changed("weaver", ": 40", ": 0")
-      == refusal(2, `weaver: "color_changes_per_hour": must be more than 0`)
-  })
-}
-
 fn huipil_with_whole_stripes(value: Str) -> List<u8> {
   laid_out_huipil.replace(`"groups"`, "\"whole_stripes\": {value}, \"groups\"")
 }
@@ -492,15 +409,12 @@ fn planned_widths(outcome: CommandResult) -> List<Text> {
     .map(line => Text(line.words().list()[2]))
 }
 
-test "whole_stripes changes nothing if the seams are in the ground, and must be true or false"
-    with scenarios {
+test "whole_stripes changes nothing if the seams are in the ground" with scenarios {
   with_examples(() => {
     write_file("piece", laid_out_huipil)
     before = price()
     write_file("piece", huipil_with_whole_stripes("true"))
     expect price() == before
-    write_file("piece", huipil_with_whole_stripes(`"yes"`))
-    expect price() == refusal(2, `piece: "layout.whole_stripes": must be true or false`)
   })
 }
 
