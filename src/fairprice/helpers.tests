@@ -17,6 +17,8 @@ pub const laid_out_huipil = json.decode_strict<Piece>(laid_out_file)
 pub const sample_weaver = json.decode_strict<Weaver>(weaver_file)
 pub const sample_collective = json.decode_strict<Collective>(collective_file)
 
+pub const without_change_speed = Weaver { ..sample_weaver, color_changes_per_hour: none }
+
 pub fn cloth(width_cm: Length, layout: Layout? = none) -> Piece {
   Piece {
     width_cm,
@@ -66,9 +68,21 @@ pub fn refusal(exit_code: u8, message: Str) -> CommandResult {
   CommandResult { exit_code, stderr: "fairprice: {message}\n" }
 }
 
+pub const no_speed_for_changes =
+  refusal(2, `the piece has color changes, and the weaver has no "color_changes_per_hour"`)
+
 // The rows of each table whose heading starts with this word, as in "red 22, white 8, total 30".
 pub fn tables(outcome: CommandResult, title: Str) -> List<Text> {
   outcome.stdout.split_text("\n\n")
     .filter(text => text.starts_with("{title} "))
     .map(text => text.lines()[1..].map(line => line.words().list().join(" ")).join(", "))
+}
+
+// Whether the report has this row, however its columns are padded.
+pub fn has_row(outcome: CommandResult, row: Str) -> Bool {
+  outcome.stdout.lines().any(line => line.words().list().join(" ") == row)
+}
+
+pub fn lowest_price(outcome: CommandResult) -> Text {
+  tables(outcome, "Prices")[0].words().list()[1]
 }

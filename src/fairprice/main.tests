@@ -1,6 +1,6 @@
 // These tests run the real main on a simulated machine, with the files in examples/.
 import server/scenarios { CommandResult, read_file, run_command, write_file }
-import ./helpers { refusal, tables }
+import ./helpers { has_row, lowest_price, refusal, tables }
 
 const huipil: [u8] = embed "../../examples/huipil.json"
 const laid_out_huipil: [u8] = embed "../../examples/huipil-layout.json"
@@ -94,85 +94,6 @@ test "a file that's named like an option isn't a repeat of it" with scenarios {
   })
 }
 
-const her_timed_warp = `"timed_warp_cm": 160,`
-
-fn price_untimed() -> CommandResult {
-  write_file("weaver", her_speeds.replace(her_timed_warp, ""))
-  price()
-}
-
-fn price_timed_on(length: Str, options: Str = "") -> CommandResult {
-  write_file("weaver", her_speeds.replace(her_timed_warp, "\"timed_warp_cm\": {length},"))
-  price(options)
-}
-
-// Whether the report has this row, however its columns are padded.
-fn has_row(outcome: CommandResult, row: Str) -> Bool {
-  outcome.stdout.lines().any(line => line.words().list().join(" ") == row)
-}
-
-// The huipil's threads are 153.40 cm long.
-test "a report is unchanged if she timed a warp that's at least as long" with scenarios {
-  with_examples(() => {
-    example = price()
-    expect has_row(example, "warping 3:36")
-    expect price_untimed() == example
-    for length in ["153.40", "160", "400"] { expect price_timed_on(length) == example }
-  })
-}
-
-test "a longer warp than she timed raises her wage and the prices, but not the yarn"
-    with scenarios {
-  with_examples(() => {
-    barely = price_timed_on("153.39")
-    expect has_row(barely, "warping 3:37")
-    expect has_row(barely, "total 100:22 1656.05")
-    expect has_row(barely, "lowest 1955.90 65.15 234.70 1656.05")
-
-    longer = price_timed_on("100")
-    expect has_row(longer, "warping 5:32")
-    expect has_row(longer, "total 102:17 1687.68")
-    expect has_row(longer, "lowest 1991.85 65.15 239.02 1687.68")
-    expect has_row(longer, "wholesale 2290.63 65.15 274.87 1950.61")
-    expect has_row(longer, "retail 3665.01 65.15 439.80 3160.06")
-  })
-}
-
-// It has 300 threads of 520 cm.
-const sash = """
-  \{
-    "width_cm": 10, "length_cm": 400, "warp_threads_per_cm": 30, "weft_rows_per_cm": 5,
-    "warp_take_up_percent": 20, "extra_warp_cm": 40, "ground_color": "red", "weft_color": "red"
-  }
-  """
-
-test "a sash pays for winding all of its long warp" with scenarios {
-  with_examples(() => {
-    write_file("piece", sash)
-    untimed = price_untimed()
-    expect has_row(untimed, "warping 0:30")
-    expect has_row(untimed, "total 20:41 341.28")
-    expect has_row(untimed, "lowest 415.31 24.20 49.83 341.28")
-
-    timed = price_timed_on("130")
-    expect has_row(timed, "warping 2:00")
-    expect has_row(timed, "total 22:11 366.03")
-    expect has_row(timed, "lowest 443.44 24.20 53.21 366.03")
-
-    expect price_timed_on("130", "--offer 443.43")
-      == refusal(1, "that would cut into the weaver's wage: the lowest price is 443.44")
-    expect has_row(price_timed_on("130", "--offer 443.44"), "agreed 443.44 24.20 53.21 366.03")
-  })
-}
-
-test "a long warp's time is rounded up once, at the end" with scenarios {
-  with_examples(() => {
-    // Its 301 threads take 30.1 minutes at 130 cm, and rounding that first would give 2:04.
-    write_file("piece", sash.replace(`"width_cm": 10`, `"width_cm": 10.01`))
-    expect has_row(price_timed_on("130"), "warping 2:01")
-  })
-}
-
 test "a piece without a layout has no plan" with scenarios {
   with_examples(() => {
     expect price().stdout == """
@@ -215,8 +136,6 @@ test "a piece without a layout has no plan" with scenarios {
       """
   })
 }
-
-fn lowest_price(outcome: CommandResult) -> Text { tables(outcome, "Prices")[0].words().list()[1] }
 
 test "a huipil with a layout gets a plan, and pays for its color changes" with scenarios {
   with_examples(() => {
@@ -318,62 +237,6 @@ test "a ground that gets no thread is listed, and takes no color change" with sc
 
 fn leave_out_her_change_speed() {
   write_file("weaver", her_speeds.replace(",\n  \"color_changes_per_hour\": 40", ""))
-}
-
-test "she needs a speed for color changes only if the plan has some" with scenarios {
-  with_examples(() => {
-    leave_out_her_change_speed()
-    plain = price_cloth("100", `{ "groups": [] }`)
-    expect tables(plain, "Panel")
-      == ["white 333, total 333", "white 334, total 334", "white 333, total 333"]
-    for at, width in ["33.34", "33.33", "33.33"] {
-      expect has_row(plain, "Panel {at + 1}: {width} x 110.00 cm threads")
-    }
-
-    expect lowest_price(plain) == "501.55"
-    expect not plain.stdout.contains("color changes")
-    expect price_cloth("100", `{}`) == plain
-
-    halves =
-      price_cloth("60", `{ "groups": [{ "stripes": [{ "color": "red", "width_cm": 30 }] }] }`)
-    expect tables(halves, "Panel") == ["red 300, total 300", "white 300, total 300"]
-    expect lowest_price(halves) == "318.66"
-    expect not halves.stdout.contains("color changes")
-
-    write_file("piece", laid_out_huipil)
-    expect price()
-      == refusal(2, `the piece has color changes, and the weaver has no "color_changes_per_hour"`)
-  })
-}
-
-test "a huipil with stripes pays her the same wage as with a layout" with scenarios {
-  with_examples(() => {
-    quote = price()
-    expect has_row(quote, "color changes 0:54")
-    expect has_row(quote, "total 100:21 1655.78")
-    expect has_row(quote, "lowest 1955.60 65.15 234.67 1655.78")
-    expect has_row(quote, "wholesale 2248.94 65.15 269.87 1913.92")
-    expect has_row(quote, "retail 3598.31 65.15 431.79 3101.37")
-
-    leave_out_her_change_speed()
-    expect price()
-      == refusal(2, `the piece has color changes, and the weaver has no "color_changes_per_hour"`)
-  })
-}
-
-test "each stripe is two color changes, unless it's the ground's color" with scenarios {
-  with_examples(() => {
-    red = `{ "color": "red", "width_cm": 0.2, "count": 50 }`
-    white = `{ "color": "white", "width_cm": 1, "count": 3 }`
-    both = price_cloth_with("30", "\"stripes\": [{red}, {white}]")
-    expect has_row(both, "color changes 2:30")
-    expect lowest_price(both) == "185.05"
-
-    leave_out_her_change_speed()
-    plain = price_cloth_with("30", "\"stripes\": [{white}]")
-    expect not plain.stdout.contains("color changes")
-    expect lowest_price(plain) == "137.72"
-  })
 }
 
 test "a layout may have 10,000 stripes in 100 panels, and no more of either" with scenarios {
