@@ -17,7 +17,14 @@ pub const laid_out_huipil = json.decode_strict<Piece>(laid_out_file)
 pub const sample_weaver = json.decode_strict<Weaver>(weaver_file)
 pub const sample_collective = json.decode_strict<Collective>(collective_file)
 
+// The runs that each of the laid-out huipil's six repeats has, inside its white margins.
+pub const motif = "añil 19, white 24, red 72, white 24, añil 19"
+
 pub const without_change_speed = Weaver { ..sample_weaver, color_changes_per_hour: none }
+
+pub fn with_limit(max_panel_width_cm: Length) -> Weaver {
+  Weaver { ..sample_weaver, max_panel_width_cm }
+}
 
 pub fn cloth(width_cm: Length, layout: Layout? = none) -> Piece {
   Piece {
@@ -85,4 +92,11 @@ pub fn has_row(outcome: CommandResult, row: Str) -> Bool {
 
 pub fn lowest_price(outcome: CommandResult) -> Text {
   tables(outcome, "Prices")[0].words().list()[1]
+}
+
+// The widths that head the plan's tables, from left to right.
+pub fn planned_widths(outcome: CommandResult) -> List<Text> {
+  outcome.stdout.lines()
+    .filter(line => line.starts_with("Panel "))
+    .map(line => Text(line.words().list()[2]))
 }

@@ -1,6 +1,6 @@
 // These tests run the real main on a simulated machine, with the files in examples/.
 import server/scenarios { CommandResult, read_file, run_command, write_file }
-import ./helpers { has_row, lowest_price, refusal, tables }
+import ./helpers { has_row, lowest_price, motif, planned_widths, refusal, tables }
 
 const huipil: [u8] = embed "../../examples/huipil.json"
 const laid_out_huipil: [u8] = embed "../../examples/huipil-layout.json"
@@ -94,87 +94,6 @@ test "a file that's named like an option isn't a repeat of it" with scenarios {
   })
 }
 
-test "a piece without a layout has no plan" with scenarios {
-  with_examples(() => {
-    expect price().stdout == """
-      Panels           count
-        30.00 cm wide      3
-
-      Warp     threads
-        red        432
-        añil       230
-        white     1498
-        total     2160
-
-      Yarn     meters   cost
-        red       844  10.55
-        añil      503  11.92
-        white    3558  32.78
-        gold      273   9.90
-        total          65.15
-
-      Work                hours     wage
-        warping            3:36
-        color changes      0:54
-        loom setup         6:00
-        plain weave       28:22
-        pattern: birds    43:12
-        pattern: zigzag   10:00
-        joining            5:47
-        finishing          2:30
-        total            100:21  1655.78
-
-      Prices         price   yarn  collective   weaver
-        lowest     1955.60  65.15      234.67  1655.78
-        wholesale  2248.94  65.15      269.87  1913.92
-        retail     3598.31  65.15      431.79  3101.37
-
-      Largest discount
-        wholesale       13.04%
-        retail          45.65%
-
-      """
-  })
-}
-
-test "a huipil with a layout gets a plan, and pays for its color changes" with scenarios {
-  with_examples(() => {
-    write_file("piece", laid_out_huipil)
-    quote = price()
-    expect tables(quote, "Warp") == ["white 1500, añil 228, red 432, total 2160"]
-
-    motif = "añil 19, white 24, red 72, white 24, añil 19"
-    panel = "white 101, {motif}, white 202, {motif}, white 101, total 720"
-    expect tables(quote, "Panel") == [panel, panel, panel]
-    for number in 1..=3 {
-      expect has_row(quote, "Panel {number}: 30.00 x 153.40 cm threads")
-    }
-
-    expect has_row(quote, "añil 499 11.82")
-    expect has_row(quote, "total 65.07")
-    expect has_row(quote, "color changes 0:54")
-    expect has_row(quote, "total 100:21 1655.78")
-    expect has_row(quote, "lowest 1955.51 65.07 234.66 1655.78")
-    expect has_row(quote, "wholesale 2248.84 65.07 269.86 1913.91")
-    expect has_row(quote, "retail 3598.15 65.07 431.77 3101.31")
-    expect price("--offer 1955.50")
-      == refusal(1, "that would cut into the weaver's wage: the lowest price is 1955.51")
-  })
-}
-
-test "a stripe that a seam cuts is wound in both panels" with scenarios {
-  with_examples(() => {
-    write_file("piece", laid_out_huipil)
-    quote = price_changed("weaver", "42", "25")
-    motif = "añil 19, white 24, red 72, white 24, añil 19"
-    first = "white 101, {motif}, white 202, añil 19, white 24, red 36, total 540"
-    second = "red 36, white 24, añil 19, white 202, {motif}, white 101, total 540"
-    expect tables(quote, "Panel") == [first, second, first, second]
-    expect has_row(quote, "color changes 0:54")
-    expect lowest_price(quote) == "2224.56"
-  })
-}
-
 fn price_cloth_with(width: Str, field: Str) -> CommandResult {
   write_file(
     "piece",
@@ -192,84 +111,12 @@ fn price_cloth(width: Str, layout: Str) -> CommandResult {
   price_cloth_with(width, "\"layout\": {layout}")
 }
 
-const borders = """
-  \{ "mirrored": true, "groups": [
-    \{ "stripes": [\{ "color": "red", "width_cm": 2.25 }] },
-    \{ "repeat": 2, "stripes": [
-      \{ "color": "gold", "width_cm": 0.5 }, \{ "color": "añil", "width_cm": 1 }
-    ] }
-  ] }
-  """
-
-test "a border is on both edges only if it's mirrored" with scenarios {
-  with_examples(() => {
-    left = "red 22, gold 5, añil 10, gold 5, añil 10, white 199, total 251"
-    right = "white 198, añil 10, gold 5, añil 10, gold 5, red 22, total 250"
-    mirrored = price_cloth("50.1", borders)
-    expect has_row(mirrored, "Panel 1: 25.05 x 110.00 cm threads")
-    expect tables(mirrored, "Panel") == [left, right]
-    expect has_row(mirrored, "color changes 0:15")
-    expect lowest_price(mirrored) == "319.18"
-
-    one_sided = price_changed("piece", `"mirrored": true,`, "")
-    expect tables(one_sided, "Panel") == [left, "white 250, total 250"]
-    expect has_row(one_sided, "color changes 0:08")
-    expect lowest_price(one_sided) == "316.13"
-  })
-}
-
-test "a ground that gets no thread is listed, and takes no color change" with scenarios {
-  with_examples(() => {
-    quote = price_cloth(
-      "10",
-      """
-        \{ "mirrored": true, "groups": [\{ "stripes": [
-          \{ "color": "añil", "width_cm": 1 }, \{ "color": "red", "width_cm": 3.98 }
-        ] }] }
-        """,
-    )
-    expect tables(quote, "Warp") == ["añil 20, red 80, white 0, total 100"]
-    expect tables(quote, "Panel") == ["añil 10, red 80, añil 10, total 100"]
-    expect has_row(quote, "color changes 0:03")
-    expect lowest_price(quote) == "129.52"
-  })
-}
-
 fn leave_out_her_change_speed() {
   write_file("weaver", her_speeds.replace(",\n  \"color_changes_per_hour\": 40", ""))
 }
 
-test "a layout may have 10,000 stripes in 100 panels, and no more of either" with scenarios {
-  with_examples(() => {
-    pinstripes = """
-      \{ "mirrored": true, "groups": [\{ "repeat": 2500, "stripes": [
-        \{ "color": "red", "width_cm": 0.1 }, \{ "color": "white", "width_cm": 0.1 }
-      ] }] }
-      """
-    expect price_cloth("1001", pinstripes.replace("2500", "2501"))
-      == refusal(2, "the layout has more than 10,000 stripes in all")
-
-    write_file("weaver", her_speeds.replace("42", "9.99"))
-    expect price_cloth("1000", pinstripes) == refusal(2, "the layout takes more than 100 panels")
-
-    largest = price_changed("weaver", "9.99", "10")
-    expect tables(largest, "Panel")
-      == List.filled(50, "{"red 1, white 1, ".repeat(50)}total 100")
-        + List.filled(50, "{"white 1, red 1, ".repeat(50)}total 100")
-    expect has_row(largest, "color changes 247:30")
-    expect lowest_price(largest) == "21557.78"
-  })
-}
-
 fn huipil_with_whole_stripes(value: Str) -> List<u8> {
   laid_out_huipil.replace(`"groups"`, "\"whole_stripes\": {value}, \"groups\"")
-}
-
-// The widths that head the plan's tables, from left to right.
-fn planned_widths(outcome: CommandResult) -> List<Text> {
-  outcome.stdout.lines()
-    .filter(line => line.starts_with("Panel "))
-    .map(line => Text(line.words().list()[2]))
 }
 
 test "whole_stripes changes nothing if the seams are in the ground" with scenarios {
@@ -289,7 +136,6 @@ test "a huipil's seams move out of its red stripes, and its prices follow" with 
     expect planned_widths(quote) == ["24.00", "21.00", "21.00", "24.00"]
     expect tables(quote, "Panels") == ["24.00 cm wide 2, 21.00 cm wide 2"]
 
-    motif = "añil 19, white 24, red 72, white 24, añil 19"
     expect tables(quote, "Panel") == [
       "white 101, {motif}, white 202, añil 19, white 24, red 72, total 576",
       "white 24, añil 19, white 202, {motif}, white 101, total 504",
