@@ -93,10 +93,3 @@ pub fn has_row(outcome: CommandResult, row: Str) -> Bool {
 pub fn lowest_price(outcome: CommandResult) -> Text {
   tables(outcome, "Prices")[0].words().list()[1]
 }
-
-// The widths that head the plan's tables, from left to right.
-pub fn planned_widths(outcome: CommandResult) -> List<Text> {
-  outcome.stdout.lines()
-    .filter(line => line.starts_with("Panel "))
-    .map(line => Text(line.words().list()[2]))
-}
