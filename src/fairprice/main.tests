@@ -1,10 +1,8 @@
-// These tests run the real main on a simulated machine, with the files in examples/.
-import server/scenarios { CommandResult, run_command, write_file }
-import ./helpers { refusal }
+// These tests, and the others in this folder, run the real main on a simulated machine. The ones
+// here are about its options.
 
-const huipil: [u8] = embed "../../examples/huipil.json"
-const her_speeds: [u8] = embed "../../examples/weaver.json"
-const its_terms: [u8] = embed "../../examples/collective.json"
+import server/scenarios { CommandResult, run_command }
+import ./helpers { collective_file, huipil_file, price_files, refusal, weaver_file }
 
 // Each run has a machine of its own, so nothing carries over to the next.
 pub fn run_on(files: [(Str, [u8])], arguments: Str) -> CommandResult {
@@ -13,50 +11,40 @@ pub fn run_on(files: [(Str, [u8])], arguments: Str) -> CommandResult {
   outcome
 }
 
-fn with_examples(scene: fn()) {
-  files: [(Str, [u8])] = [("piece", huipil), ("weaver", her_speeds), ("collective", its_terms)]
-  scenarios.run(main, autostart: false, files: files, scene)
-}
-
-fn price(options: Str = "") -> CommandResult {
-  run_command("piece --weaver weaver --collective collective {options}")
-}
+fn price_huipil(options: Str = "") -> CommandResult { price_files(huipil_file, options: options) }
 
 test "a sale that's asked for is printed after the quote" with scenarios {
-  with_examples(() => {
-    quote = price().stdout
-    expect quote.contains("  lowest     1955.60  65.15      234.67  1655.78\n")
+  quote = price_huipil().stdout
+  expect quote.contains("  lowest     1955.60  65.15      234.67  1655.78\n")
 
-    heading = "{quote}\nSale        price   yarn  collective   weaver\n"
-    expect price("--discount 20")
-      == CommandResult { stdout: "{heading}  agreed  2878.65  65.15      345.43  2468.07\n" }
-    expect price("--discount 13.04 --wholesale")
-      == CommandResult { stdout: "{heading}  agreed  1955.68  65.15      234.68  1655.85\n" }
-    expect price("--offer 2000")
-      == CommandResult { stdout: "{heading}  agreed  2000.00  65.15      240.00  1694.85\n" }
-  })
+  heading = "{quote}\nSale        price   yarn  collective   weaver\n"
+  expect price_huipil("--discount 20")
+    == CommandResult { stdout: "{heading}  agreed  2878.65  65.15      345.43  2468.07\n" }
+  expect price_huipil("--discount 13.04 --wholesale")
+    == CommandResult { stdout: "{heading}  agreed  1955.68  65.15      234.68  1655.85\n" }
+  expect price_huipil("--offer 2000")
+    == CommandResult { stdout: "{heading}  agreed  2000.00  65.15      240.00  1694.85\n" }
 }
 
 test "a sale that would underpay her exits with 1, and says what's possible" with scenarios {
-  with_examples(() => {
-    cut = "that would cut into the weaver's wage"
-    expect price("--discount 45.66") == refusal(1, "{cut}: the largest discount is 45.65%")
-    expect price("--discount 13.05 --wholesale")
-      == refusal(1, "{cut}: the largest discount is 13.04%")
-    expect price("--offer 1955.59") == refusal(1, "{cut}: the lowest price is 1955.60")
-  })
+  cut = "that would cut into the weaver's wage"
+  expect price_huipil("--discount 45.66") == refusal(1, "{cut}: the largest discount is 45.65%")
+  expect price_huipil("--discount 13.05 --wholesale")
+    == refusal(1, "{cut}: the largest discount is 13.04%")
+  expect price_huipil("--offer 1955.59") == refusal(1, "{cut}: the lowest price is 1955.60")
 }
 
 test "options that make no sense exit with 2" with scenarios {
-  with_examples(() => {
-    expect price("--discount 101") == refusal(2, "--discount: must be from 0 to 100 (see --help)")
-    expect price("--offer=-1") == refusal(2, "--offer: can't be negative (see --help)")
-    expect price("--wholesale") == refusal(2, "--wholesale needs --discount (see --help)")
-    expect price("--offer 2000 --discount 1")
-      == refusal(2, "give --discount or --offer, and not both (see --help)")
-    expect run_command("lost --weaver weaver --collective collective")
-      == refusal(2, "lost: no such file or folder")
-  })
+  expect price_huipil("--discount 101")
+    == refusal(2, "--discount: must be from 0 to 100 (see --help)")
+  expect price_huipil("--offer=-1") == refusal(2, "--offer: can't be negative (see --help)")
+  expect price_huipil("--wholesale") == refusal(2, "--wholesale needs --discount (see --help)")
+  expect price_huipil("--offer 2000 --discount 1")
+    == refusal(2, "give --discount or --offer, and not both (see --help)")
+
+  files: [(Str, [u8])] = [("weaver", weaver_file), ("collective", collective_file)]
+  expect run_on(files, "lost --weaver weaver --collective collective")
+    == refusal(2, "lost: no such file or folder")
 }
 
 test "an option that's given twice is refused by name, even with the same value" with scenarios {
@@ -69,16 +57,16 @@ test "an option that's given twice is refused by name, even with the same value"
     ("--collective collective", "--collective"),
   )
 
-  with_examples(() => {
-    expect price(options) == refusal(2, "{name} was given twice (see --help)")
-  })
+  expect price_huipil(options) == refusal(2, "{name} was given twice (see --help)")
 }
 
 test "a file that's named like an option isn't a repeat of it" with scenarios {
-  with_examples(() => {
-    write_file("--wholesale", huipil)
-    sale = "--discount 5 --wholesale"
-    expect run_command("--weaver weaver --collective collective {sale} -- --wholesale")
-      == price(sale)
-  })
+  files: [(Str, [u8])] = [
+    ("--wholesale", huipil_file),
+    ("weaver", weaver_file),
+    ("collective", collective_file),
+  ]
+  sale = "--discount 5 --wholesale"
+  expect run_on(files, "--weaver weaver --collective collective {sale} -- --wholesale")
+    == price_huipil(sale)
 }
