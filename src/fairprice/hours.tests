@@ -88,6 +88,25 @@ test "each stripe is two color changes, unless it's the ground's color" with sce
   expect lowest_price(plain) == "137.72"
 }
 
+test "it's the ground's color that takes no change, and not white or the weft's" with scenarios {
+  red = Stripe { color: "red", width_cm: 2, count: 3 }
+  white = Stripe { color: "white", width_cm: 1, count: 5 }
+  quote = price(Piece { ..cloth(30), ground_color: "red", stripes: [red, white] })
+  expect has_row(quote, "color changes 0:15")
+  expect lowest_price(quote) == "143.55"
+}
+
+test "a stripe that covers the cloth is two color changes in stripes, and none in a layout"
+    with scenarios {
+  striped = price(Piece { ..cloth(30), stripes: [Stripe { color: "red", width_cm: 30 }] })
+  expect has_row(striped, "color changes 0:03")
+  expect lowest_price(striped) == "140.01"
+
+  laid_out = price(cloth(30, Layout { whole_stripes: true, groups: [group_of([("red", 30)])] }))
+  expect not laid_out.stdout.contains("color changes")
+  expect lowest_price(laid_out) == "139.07"
+}
+
 test "she needs a speed for color changes only if the plan has some" with scenarios {
   plain = price(cloth(100, Layout {}), without_change_speed)
   expect tables(plain, "Panel")

@@ -70,3 +70,19 @@ test "a file that's named like an option isn't a repeat of it" with scenarios {
   expect run_on(files, "--weaver weaver --collective collective {sale} -- --wholesale")
     == price_huipil(sale)
 }
+
+test "--help prints the help and exits with 0, even if it's given twice" with scenarios {
+  help = """
+    usage: fairprice [options] PIECE
+    Prices a backstrap-woven piece so that the weaver is paid for all of her hours.
+      --weaver PATH       her panel limit and her speeds (required)
+      --collective PATH   its rate, share, markups and yarn prices (required)
+      --discount PERCENT  split a sale at this percentage off the retail price
+      --wholesale         take the discount off the wholesale price
+      --offer PRICE       split a sale at this price
+      -h, --help
+
+    """
+
+  expect run_on([], each("--help", "--help --help")) == CommandResult { stdout: help }
+}

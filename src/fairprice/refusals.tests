@@ -1,10 +1,10 @@
-// What the command says of a piece that it can read, but can't price.
+// Which pieces the command refuses once it has read them, and what it says of each.
 
 import fairprice { Collective, Piece, Weaver }
 import server/scenarios { CommandResult }
 import ./helpers {
-  borders, cloth, huipil, laid_out_file, laid_out_huipil, price, price_files, refusal,
-  sample_collective, sample_weaver, tables,
+  borders, cloth, has_row, huipil, laid_out_file, laid_out_huipil, lowest_price,
+  no_speed_for_changes, price, price_files, refusal, sample_collective, sample_weaver, tables,
 }
 
 const stripes_too_wide = refusal(2, "the stripes add up to more than the piece's width")
@@ -39,6 +39,38 @@ test "a piece that can't be priced says why" with scenarios {
 
   expect price(huipil, weaver_without_birds()) == no_speed_for_birds
   expect price(huipil, collective: collective_without_gold()) == no_price_for("gold")
+}
+
+test "as each of a piece's mistakes is put right, the refusal names the next" with scenarios {
+  var piece = Piece { ..huipil, width_cm: 20, length_cm: 30 }
+  var weaver = Weaver { ..weaver_without_birds(), color_changes_per_hour: none }
+  expect price(piece, weaver, collective_without_gold()) == stripes_too_wide
+
+  piece.width_cm = huipil.width_cm
+  expect price(piece, weaver, collective_without_gold()) == no_price_for("gold")
+  expect price(piece, weaver, sample_collective) == bands_too_long
+
+  piece.length_cm = huipil.length_cm
+  expect price(piece, weaver) == no_speed_for_changes
+
+  weaver.color_changes_per_hour = sample_weaver.color_changes_per_hour
+  expect price(piece, weaver) == no_speed_for_birds
+}
+
+test "a color's name has to match exactly, even in how its ñ is stored" with scenarios {
+  color = each("Añil", "an\u{303}il")
+  var piece = copy huipil
+  piece.stripes[1].color = color
+  expect price(piece) == no_price_for(color)
+}
+
+test "donated yarn may be priced at 0, and leaves her wage as it was" with scenarios {
+  var collective = copy sample_collective
+  collective.yarns["white"].price = 0
+  quote = price(huipil, collective: collective)
+  expect has_row(quote, "total 32.37")
+  expect has_row(quote, "total 100:21 1655.78")
+  expect lowest_price(quote) == "1918.35"
 }
 
 test "a layout can't come with stripes, unless their list is empty" with scenarios {

@@ -1,6 +1,6 @@
 // Where the command puts the seams of a layout that sets `whole_stripes`.
 
-import fairprice { Layout, Length, Piece }
+import fairprice { Layout, Length, Piece, Weaver }
 import server/scenarios { CommandResult }
 import ./helpers {
   cloth, group_of, has_row, laid_out_huipil, lowest_price, motif, no_speed_for_changes, price,
@@ -8,6 +8,7 @@ import ./helpers {
 }
 
 const whole_huipil = with_whole_stripes(laid_out_huipil, true)
+const red_is_too_wide = refusal(2, `a stripe of "red" is wider than the weaver's limit for a panel`)
 
 fn with_whole_stripes(piece: Piece, whole_stripes: Bool) -> Piece {
   layout = piece.layout else panic("the piece has a layout")
@@ -98,6 +99,30 @@ test "a middle ground parts the stripes beside it only if it gets a thread" with
   expect lowest_price(parted) == "319.46"
 }
 
+test "a middle ground with no thread counts toward the width of the stripe around it"
+    with scenarios {
+  fitting = price(whole_cloth(60, [("white", 9), ("red", 20.98)], mirrored: true))
+  expect planned_widths(fitting) == ["9.00", "42.00", "9.00"]
+  expect tables(fitting, "Panel")[1] == "red 420, total 420"
+  expect lowest_price(fitting) == "483.60"
+
+  expect price(whole_cloth(60, [("white", 8.99), ("red", 20.99)], mirrored: true))
+    == red_is_too_wide
+
+  parted = price(whole_cloth(60, [("white", 8.99), ("red", 20.95)], mirrored: true))
+  expect planned_widths(parted) == ["30.00", "30.00"]
+  expect tables(parted, "Panel")
+    == ["white 90, red 209, white 1, total 300", "white 1, red 209, white 90, total 300"]
+  expect lowest_price(parted) == "321.08"
+}
+
+test "it's the ground's color that a seam may cut, and not white or the weft's" with scenarios {
+  quote = price(Piece { ..whole_cloth(60, [("red", 28), ("white", 5)]), ground_color: "red" })
+  expect planned_widths(quote) == ["28.00", "32.00"]
+  expect tables(quote, "Panel") == ["red 280, total 280", "white 50, red 270, total 320"]
+  expect lowest_price(quote) == "320.44"
+}
+
 test "she needs no speed for a color change that a moved seam takes away" with scenarios {
   piece = whole_cloth(60, [("red", 31)])
   quote = price(piece, without_change_speed)
@@ -115,6 +140,22 @@ test "a huipil gets a fifth panel only if four can't keep its stripes whole" wit
   five = price(whole_huipil, with_limit(23))
   expect tables(five, "Panels") == ["18.00 cm wide 5"]
   expect lowest_price(five) == "2492.69"
+}
+
+test "a fifth panel and a long warp are both paid for, in every price and sale" with scenarios {
+  weaver = Weaver { ..with_limit(23), timed_warp_cm: 100 }
+  quote = price(whole_huipil, weaver)
+  expect tables(quote, "Panels") == ["18.00 cm wide 5"]
+  for row in ["warping 5:32", "color changes 0:51", "joining 11:34"] { expect has_row(quote, row) }
+  expect has_row(quote, "lowest 2528.94 65.07 303.47 2160.40")
+  expect has_row(quote, "wholesale 2908.29 65.07 348.99 2494.23")
+  expect has_row(quote, "retail 4653.27 65.07 558.39 4029.81")
+
+  discounted = price(whole_huipil, weaver, options: "--discount 13.04 --wholesale")
+  expect has_row(discounted, "agreed 2529.05 65.07 303.48 2160.50")
+
+  above_retail = price(whole_huipil, weaver, options: "--offer 5000")
+  expect has_row(above_retail, "agreed 5000.00 65.07 600.00 4334.93")
 }
 
 test "seams are placed afresh if moving them to their stripes' edges doesn't fit" with scenarios {
@@ -138,12 +179,11 @@ test "seams are placed afresh if moving them to their stripes' edges doesn't fit
 
 test "a piece lacks room only for a stripe that's too wide, or else past 100 panels"
     with scenarios {
-  too_wide = refusal(2, `a stripe of "red" is wider than the weaver's limit for a panel`)
-  expect price(whole_cloth(100, [("white", 25), ("red", 42.01)])) == too_wide
+  expect price(whole_cloth(100, [("white", 25), ("red", 42.01)])) == red_is_too_wide
   expect planned_widths(price(whole_cloth(100, [("white", 25), ("red", 42)])))
     == ["25.00", "42.00", "33.00"]
   expect price(whole_cloth(4200, [("white", 40), ("red", 5)]))
     == refusal(2, "the layout takes more than 100 panels")
-  expect price(whole_cloth(60, [("red", 43)])) == too_wide
-  expect price(whole_cloth(4200.01, [("red", 42.01)])) == too_wide
+  expect price(whole_cloth(60, [("red", 43)])) == red_is_too_wide
+  expect price(whole_cloth(4200.01, [("red", 42.01)])) == red_is_too_wide
 }
