@@ -2,11 +2,10 @@
 // or as its threads lie. Only proofs use this.
 
 import ./edges { cuts_a_stripe }
-import ./piece { Layout, Piece, count_across }
+import ./piece { Layout, Piece, holds_a_thread, thread_total }
 import ./plan { a_section_gets_its_part, follows_the_sections, holder_of, start_of }
 import ./sections {
-  Section, SharedColor, holds_a_thread, layout_fits, left_stripes, sections_of, width_across,
-  woven_sections,
+  Section, SharedColor, layout_fits, left_stripes, sections_of, width_across, woven_sections,
 }
 import ./spacing { Spacing, a_stretch_gets_its_part, all_centers_are_inside, centers_before }
 
@@ -27,7 +26,7 @@ pub spec fn is_wound_from(
   layout_fits(layout, piece)
     and width_across(sections_of(layout, piece)) == piece.width_cm.units
     and spacing.width == piece.width_cm
-    and spacing.threads == (piece.width_cm.units * piece.warp_threads_per_cm.units).ceil_div(10_000)
+    and spacing.threads == thread_total(piece)
     and colors.size == spacing.threads
     and follows_the_sections(colors, sections_of(layout, piece), spacing)
 }
@@ -55,12 +54,10 @@ proof fn a_woven_section_has_its_threads(
 
   a_section_gets_its_part(at, entered, piece, spacing.threads)
   prove from == start_of(at, entered, spacing) and to == start_of(at + 1, entered, spacing)
-  prove count_across(piece.width_cm, piece.warp_threads_per_cm) returns threads
-    and threads == spacing.threads
   if at == left_stripes(layout).size {
     prove entered[..at] == left_stripes(layout)
   } else {
-    prove holds_a_thread(entered[at], piece)
+    prove holds_a_thread(entered[at].width.units, piece)
   }
 }
 

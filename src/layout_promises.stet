@@ -76,7 +76,7 @@ pub proof fn every_stripe_is_wound_in_order(
       and 0 <= at < across.size
       and Quote.new(piece, weaver, collective) returns quote {
     plan.a_section_gets_its_part(at, across, piece, quote.threads.total)
-    prove if is_stripe { sections.holds_a_thread(across[at], piece) }
+    prove if is_stripe { holds_a_thread(across[at].width.units, piece) }
   }
 }
 

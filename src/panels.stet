@@ -1,6 +1,6 @@
 // Divides a piece into panels that are narrow enough for the weaver's loom.
 
-import ./piece { max_layout_panels }
+import ./piece { max_layout_panels, panels_allowed }
 import ./problem { Problem }
 import ./units { Cm, Count, Length }
 
@@ -96,7 +96,7 @@ pub fn Panels.seams(self) -> Int { @count - 1 }
 
 // The width of each panel, from left to right, for a layout's plan.
 internal fn Panels.widths(self) -> List<Length> {
-  claim if @count > 100 { fails :too_many_panels } else { succeeds }
+  claim if @count > panels_allowed() { fails :too_many_panels } else { succeeds }
   claim if succeeds {
     result.size == @groups.sum(group => group.count)
       and result.sum(width => width.units) == @groups.sum(group => group.count * group.width.units)

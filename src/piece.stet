@@ -26,6 +26,10 @@ pub data Stripe { color: Text, width_cm: Length, count: Count = 1 }
 pub const max_layout_stripes = 10_000  // once they're repeated and mirrored
 pub const max_layout_panels = 100
 
+// The claims have these limits written out for themselves, so that a slip above fails a proof.
+pub spec fn stripes_allowed() -> Int { 10_000 }
+pub spec fn panels_allowed() -> Int { 100 }
+
 // Where each stripe goes. The groups run from the left edge, and ground fills what's left.
 pub data Layout {
   mirrored: Bool = false,  // whether the same stripes also run inward from the right edge
@@ -94,6 +98,15 @@ pub fn Piece.has_room_for_bands(self) -> Bool {
   }
 
   true
+}
+
+pub spec fn thread_total(piece: Piece) -> Int {
+  (piece.width_cm.units * piece.warp_threads_per_cm.units).ceil_div(10_000)
+}
+
+// Whether a stretch of the warp, in hundredths of a centimeter, is at least one thread wide.
+pub spec fn holds_a_thread(width: Int, piece: Piece) -> Bool {
+  width * piece.warp_threads_per_cm.units >= 10_000
 }
 
 internal fn is_narrower_than_a_thread(width: Length, density: Density) -> Bool {

@@ -2,7 +2,7 @@
 // is in hundredths of a centimeter from the left of the piece, whose own two edges count as seams.
 
 import ./edges { Span, are_in_order, edges_around, is_inside }
-import ./piece { max_layout_panels }
+import ./piece { max_layout_panels, panels_allowed }
 import ./problem { Problem }
 import ./units { Count, Length }
 
@@ -20,12 +20,12 @@ pub fn place_seams(spans: [Span], width: Length, limit: Length) -> List<Int> {
 
   claim succeeds or fails :too_many_panels
   claim if succeeds {
-    is_a_division(result, spans, width, limit) and result.size - 1 <= 100
+    is_a_division(result, spans, width, limit) and result.size - 1 <= panels_allowed()
   }
 
   claim every other: List<Int> {
     if is_a_division(other, spans, width, limit) {
-      if succeeds { result.size <= other.size } else { other.size - 1 > 100 }
+      if succeeds { result.size <= other.size } else { other.size - 1 > panels_allowed() }
     }
   }
 
@@ -97,8 +97,8 @@ spec fn is_the_widest_panel(start: Int, end: Int, spans: [Span], limit: Length) 
 fn leftmost_starts(spans: [Span], width: Length, limit: Length) -> List<Int> {
   proved require are_in_order(spans, width.units)
 
-  claim are_leftmost_starts(result, spans, width, limit) and result.size - 1 <= 100
-  claim result[result.size - 1] == 0 or result.size - 1 == 100
+  claim are_leftmost_starts(result, spans, width, limit) and result.size - 1 <= panels_allowed()
+  claim result[result.size - 1] == 0 or result.size - 1 == panels_allowed()
 
   var start = width.units
   var starts: List<Int> = [start]

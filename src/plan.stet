@@ -3,8 +3,11 @@
 part plan_rules
 
 import ./panels { joined_width }
-import ./piece { Piece, count_across, length_of_a_thread, max_layout_panels }
-import ./sections { Section, SharedColor, holds_a_thread, width_across }
+import ./piece {
+  Piece, count_across, holds_a_thread, length_of_a_thread, max_layout_panels, panels_allowed,
+  thread_total,
+}
+import ./sections { Section, SharedColor, width_across }
 import ./spacing {
   Spacing, a_stretch_gets_its_part, all_centers_are_inside, centers_are_mirrored, centers_before,
   is_within_a_thread,

@@ -131,14 +131,14 @@ pub spec fn is_drawn_from(
   widths: [Length],
 ) -> Bool {
   spacing = Spacing { width: piece.width_cm, threads: threads.total }
-  threads.total == (piece.width_cm.units * piece.warp_threads_per_cm.units).ceil_div(10_000)
+  threads.total == thread_total(piece)
     and threads.by_color.sum(each => each.threads) == threads.total
     and lists_the_colors(threads.by_color, sections)
     and winds_the_threads(plan, threads)
     and plan.thread_length.units == length_of_a_thread(piece)
     and width_across(sections) == piece.width_cm.units
     and joined_width(widths) == piece.width_cm.units
-    and widths.size <= 100
+    and widths.size <= panels_allowed()
     and follows_the_sections(colors_across(plan.panels), sections, spacing)
     and follows_the_seams(plan.panels, widths, spacing)
 }
@@ -146,16 +146,16 @@ pub spec fn is_drawn_from(
 // A section gets its part of the threads, and at least one if it's as wide as one.
 pub proof fn a_section_gets_its_part(at: Int, sections: [Section], piece: Piece, total: Count) {
   require 0 <= at < sections.size
-  require total == (piece.width_cm.units * piece.warp_threads_per_cm.units).ceil_div(10_000)
+  require total == thread_total(piece)
 
   spec spacing = Spacing { width: piece.width_cm, threads: total }
   spec threads = start_of(at + 1, sections, spacing) - start_of(at, sections, spacing)
 
   claim is_within_a_thread(threads, sections[at].width.units, spacing)
-  claim threads >= if holds_a_thread(sections[at], piece) { 1 } else { 0 }
+  claim threads >= if holds_a_thread(sections[at].width.units, piece) { 1 } else { 0 }
 
   width = sections[at].width.units
-  if holds_a_thread(sections[at], piece) {
+  if holds_a_thread(sections[at].width.units, piece) {
     prove total * 10_000 >= piece.width_cm.units * piece.warp_threads_per_cm.units
     prove width * total >= piece.width_cm.units
   }
@@ -172,13 +172,14 @@ pub proof fn every_section_can_be_warped(
   require is_drawn_from(plan, threads, sections, piece, widths)
 
   claim if any section in sections {
-    section.color.value == color and holds_a_thread(section, piece)
+    section.color.value == color and holds_a_thread(section.width.units, piece)
   } {
     any each in threads.by_color { each.color == color and each.threads >= 1 }
   }
 
-  if sections.find_where(section => section.color.value == color and holds_a_thread(section, piece))
-      is some(at) {
+  if sections.find_where(
+    section => section.color.value == color and holds_a_thread(section.width.units, piece)
+  ) is some(at) {
     a_section_gets_its_part(at, sections, piece, threads.total)
     first = start_of(at, sections, Spacing { width: piece.width_cm, threads: threads.total })
     prove colors_across(plan.panels)[first].value == color

@@ -8,7 +8,8 @@ import ./edges
 import ./labor { Labor }
 import ./panels { Panels }
 import ./piece {
-  Layout, Piece, bands_fit, changes_at_stripes, has_a_band_of, has_a_stripe_of, length_of_a_thread,
+  Layout, Piece, bands_fit, changes_at_stripes, has_a_band_of, has_a_stripe_of, holds_a_thread,
+  length_of_a_thread, panels_allowed, thread_total,
 }
 import ./plan { Plan }
 import ./prices { Channel, Prices, Sale }
@@ -49,7 +50,7 @@ spec fn layout_has_problem(piece: Piece, weaver: Weaver, problem: Problem) -> Bo
     or if layout.whole_stripes {
       seams.has_problem(sections.woven_sections(layout, piece), piece, limit, problem)
     } else {
-      problem is :too_many_panels and piece.width_cm.units > 100 * limit.units
+      problem is :too_many_panels and piece.width_cm.units > panels_allowed() * limit.units
     }
 }
 
@@ -110,8 +111,7 @@ pub fn Quote.new(piece: Piece, weaver: Weaver, collective: Collective) -> Quote 
 
   claim if succeeds {
     result.threads.by_color.sum(each => each.threads) == result.threads.total
-      and result.threads.total
-        == (piece.width_cm.units * piece.warp_threads_per_cm.units).ceil_div(10_000)
+      and result.threads.total == thread_total(piece)
       and (piece.layout is not none or threads.follows_the_stripes(result.threads, piece))
   }
 
@@ -313,7 +313,7 @@ pub proof fn no_color_goes_unpaid(
     or has_a_band_of(color, piece)
     or if piece.layout is some(layout) {
       any section in sections.sections_of(layout, piece) {
-        section.color.value == color and sections.holds_a_thread(section, piece)
+        section.color.value == color and holds_a_thread(section.width.units, piece)
       }
     } else {
       color == piece.ground_color and threads.has_a_thread_of_ground(piece)

@@ -72,7 +72,7 @@ pub proof fn a_piece_that_fits_gets_the_fewest_panels(
   layout: Layout,
   widths: List<Length>,
 ) {
-  require piece.layout == layout, layout.whole_stripes, widths.size <= 100
+  require piece.layout == layout, layout.whole_stripes, widths.size <= panels_allowed()
   require seams.is_weavable(
     widths,
     sections.woven_sections(layout, piece),

@@ -6,7 +6,7 @@ import ./edges {
   stripe_spans,
 }
 import ./panels { divide, joined_width }
-import ./piece { Piece, max_layout_panels }
+import ./piece { Piece, max_layout_panels, panels_allowed }
 import ./placing { is_a_division, place_seams }
 import ./problem { Problem }
 import ./sections { Section, width_across }
@@ -50,7 +50,7 @@ pub spec fn has_problem(
   limit: Length,
   problem: Problem,
 ) -> Bool {
-  takes_at_least(101, sections, piece, limit) and match problem {
+  takes_at_least(panels_allowed() + 1, sections, piece, limit) and match problem {
     :too_many_panels => true
     :stripe_wider_than_limit(color) => any at in 0..sections.size {
       sections[at].color.value == color
@@ -123,7 +123,7 @@ pub fn keep_stripes_whole(sections: [Section], piece: Piece, limit: Length) -> L
   proved require width_across(sections) == piece.width_cm.units
 
   claim if succeeds {
-    keeps_stripes_whole(result, sections, piece, limit) and result.size <= 100
+    keeps_stripes_whole(result, sections, piece, limit) and result.size <= panels_allowed()
   }
 
   claim if fails Problem(problem) { has_problem(sections, piece, limit, problem) }
@@ -156,7 +156,7 @@ fn divide_afresh(sections: [Section], piece: Piece, limit: Length) -> List<Lengt
   proved require width_across(sections) == piece.width_cm.units
 
   claim if succeeds {
-    is_weavable(result, sections, piece, limit) and result.size <= 100
+    is_weavable(result, sections, piece, limit) and result.size <= panels_allowed()
   }
 
   claim if succeeds { takes_at_least(result.size, sections, piece, limit) }

@@ -1,11 +1,12 @@
 // Spreads a layout across a piece, as its stripes and its ground from left to right.
 
 import ./piece {
-  Layout, Piece, StripeGroup, count_across, is_narrower_than_a_thread, max_layout_stripes,
+  Layout, Piece, StripeGroup, count_across, holds_a_thread, is_narrower_than_a_thread,
+  max_layout_stripes, stripes_allowed, thread_total,
 }
 import ./problem { Problem }
 import ./spacing { Spacing, centers_before }
-import ./units { Cm, Length }
+import ./units { Cm, Count, Length }
 
 // A color's name. A stripe's repeats share it, since thousands of copies of a long one would fill
 // the memory.
@@ -49,7 +50,7 @@ spec fn hides_its_ground(layout: Layout, piece: Piece) -> Bool {
   to = from + ground_width(layout, piece)
   right_stripes(layout).size > 0
     and from < to
-    and count_across(piece.width_cm, piece.warp_threads_per_cm) returns threads
+    and Count.of(thread_total(piece)) is some(threads)
     and centers_before(from, Spacing { width: piece.width_cm, threads })
       == centers_before(to, Spacing { width: piece.width_cm, threads })
 }
@@ -72,25 +73,21 @@ spec fn stripe_count(layout: Layout) -> Int {
     * if layout.mirrored { 2 } else { 1 }
 }
 
-pub spec fn holds_a_thread(section: Section, piece: Piece) -> Bool {
-  section.width.units * piece.warp_threads_per_cm.units >= 10_000
-}
-
 pub spec fn layout_fits(layout: Layout, piece: Piece) -> Bool {
   piece.stripes.size == 0
-    and stripe_count(layout) <= 10_000
+    and stripe_count(layout) <= stripes_allowed()
     and ground_width(layout, piece) >= 0
-    and every stripe in left_stripes(layout) { holds_a_thread(stripe, piece) }
+    and every stripe in left_stripes(layout) { holds_a_thread(stripe.width.units, piece) }
 }
 
 // Whether the layout really has this problem.
 pub spec fn has_problem(layout: Layout, piece: Piece, problem: Problem) -> Bool {
   match problem {
     :layout_with_stripes => piece.stripes.size > 0
-    :too_many_stripes => stripe_count(layout) > 10_000
+    :too_many_stripes => stripe_count(layout) > stripes_allowed()
     :stripes_too_wide => ground_width(layout, piece) < 0
     :stripe_too_thin(color) => any stripe in left_stripes(layout) + right_stripes(layout) {
-      stripe.color.value == color and not holds_a_thread(stripe, piece)
+      stripe.color.value == color and not holds_a_thread(stripe.width.units, piece)
     }
     else => false
   }
@@ -154,7 +151,7 @@ fn repeats_of(group: StripeGroup) -> List<Section> {
 }
 
 fn has_too_many_stripes(layout: Layout) -> Bool {
-  claim result == (stripe_count(layout) > 10_000)
+  claim result == (stripe_count(layout) > stripes_allowed())
 
   var room = if layout.mirrored { max_layout_stripes / 2 } else { max_layout_stripes }
   for group in layout.groups {

@@ -1,9 +1,12 @@
 // Counts the warp threads of each color.
 
 import decimal
-import ./piece { Piece, Stripe, count_across, has_a_stripe_of, is_narrower_than_a_thread }
+import ./piece {
+  Piece, Stripe, count_across, has_a_stripe_of, holds_a_thread, is_narrower_than_a_thread,
+  thread_total,
+}
 import ./problem { Problem }
-import ./units { Count, Density }
+import ./units { Count }
 
 pub data ColorCount { color: Text, threads: Int } where threads >= 0
 
@@ -52,13 +55,9 @@ pub spec fn follows_the_stripes(threads: Threads, piece: Piece) -> Bool {
     }
 }
 
-spec fn holds_a_thread(stripe: Stripe, density: Density) -> Bool {
-  stripe.width_cm.units * density.units >= 10_000
-}
-
 pub spec fn stripes_fit(piece: Piece) -> Bool {
   width_of_stripes(piece.stripes) <= piece.width_cm.units
-    and every stripe in piece.stripes { holds_a_thread(stripe, piece.warp_threads_per_cm) }
+    and every stripe in piece.stripes { holds_a_thread(stripe.width_cm.units, piece) }
 }
 
 // Whether the stripes really have this problem.
@@ -66,7 +65,7 @@ pub spec fn has_problem(piece: Piece, problem: Problem) -> Bool {
   match problem {
     :stripes_too_wide => width_of_stripes(piece.stripes) > piece.width_cm.units
     :stripe_too_thin(color) => any stripe in piece.stripes {
-      stripe.color == color and not holds_a_thread(stripe, piece.warp_threads_per_cm)
+      stripe.color == color and not holds_a_thread(stripe.width_cm.units, piece)
     }
     else => false
   }
@@ -76,9 +75,7 @@ pub fn count(piece: Piece) -> Threads {
   claim if fails Problem(problem) { problem is :too_large or has_problem(piece, problem) }
   claim if succeeds { stripes_fit(piece) and follows_the_stripes(result, piece) }
   claim if succeeds { result.by_color.sum(each => each.threads) == result.total }
-  claim if succeeds {
-    result.total == count_across(piece.width_cm, piece.warp_threads_per_cm)
-  }
+  claim if succeeds { result.total == thread_total(piece) }
 
   // Rounding each color alone would gain or lose threads, so the total is shared out instead.
   total = count_across(piece.width_cm, piece.warp_threads_per_cm)
@@ -143,7 +140,7 @@ pub proof fn every_stripe_can_be_warped(piece: Piece, color: Str) {
       or any each in threads.by_color { each.color == color and each.threads >= stripe_count }
   }
 
-  stripes_hold_a_thread_each(color, piece.stripes, piece.warp_threads_per_cm)
+  stripes_hold_a_thread_each(color, piece.stripes, piece)
   if count(piece) returns threads {
     prove stripe_count >= 0
     prove width_of(color, piece) >= striped_width_of(color, piece.stripes) >= 0
@@ -155,8 +152,7 @@ pub proof fn every_stripe_can_be_warped(piece: Piece, color: Str) {
 }
 
 pub spec fn has_a_thread_of_ground(piece: Piece) -> Bool {
-  (piece.width_cm.units - width_of_stripes(piece.stripes)) * piece.warp_threads_per_cm.units
-    >= 10_000
+  holds_a_thread(piece.width_cm.units - width_of_stripes(piece.stripes), piece)
 }
 
 // Nor does it lose the ground, if the stripes leave room for a thread of it.
@@ -167,13 +163,14 @@ pub proof fn the_ground_can_be_warped(piece: Piece) {
 
   if has_a_thread_of_ground(piece) and count(piece) returns threads {
     prove striped_width_of(piece.ground_color, piece.stripes) >= 0
-    prove width_of(piece.ground_color, piece) * piece.warp_threads_per_cm.units >= 10_000
+    prove holds_a_thread(width_of(piece.ground_color, piece), piece)
     prove threads.total * width_of(piece.ground_color, piece) >= piece.width_cm.units
   }
 }
 
-proof fn stripes_hold_a_thread_each(color: Str, stripes: [Stripe], density: Density) {
-  claim if every stripe in stripes { holds_a_thread(stripe, density) } {
-    striped_width_of(color, stripes) * density.units >= stripe_count_of(color, stripes) * 10_000
+proof fn stripes_hold_a_thread_each(color: Str, stripes: [Stripe], piece: Piece) {
+  claim if every stripe in stripes { holds_a_thread(stripe.width_cm.units, piece) } {
+    striped_width_of(color, stripes) * piece.warp_threads_per_cm.units
+      >= stripe_count_of(color, stripes) * 10_000
   }
 }
