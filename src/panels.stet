@@ -1,7 +1,6 @@
 // Divides a piece into panels that are narrow enough for the weaver's loom.
 
 import ./piece { max_layout_panels, panels_allowed }
-import ./problem { Problem }
 import ./units { Cm, Count, Length }
 
 pub data PanelGroup { count: Count, width: Length }
@@ -36,6 +35,35 @@ pub fn divide(width: Length, limit: Length) -> Panels {
 
   wide_group = PanelGroup { count: wide_count, width: Cm.units(narrow + 1) }
   Panels { count, groups: [wide_group, narrow_group] }
+}
+
+// Lists those even panels one by one, from left to right, with the wider ones on the left. Returns
+// none if there are more of them than a layout may have.
+pub fn even_widths(width: Length, limit: Length) -> List<Length>? {
+  claim (result is none) == (width.units > panels_allowed() * limit.units)
+  claim if result is some(widths) {
+    joined_width(widths) == width.units
+      and widths.size <= panels_allowed()
+      and (widths.size - 1) * limit.units < width.units
+      and every each in widths { each <= limit }
+  }
+
+  even = divide(width, limit)
+  if even.count > max_layout_panels { return none }
+
+  ungrouped(even.groups)
+}
+
+fn ungrouped(groups: [PanelGroup]) -> List<Length> {
+  proved require groups.sum(group => group.count) <= panels_allowed()
+
+  claim result.size == groups.sum(group => group.count)
+  claim joined_width(result) == groups.sum(group => group.count * group.width.units)
+  claim every width in result {
+    any group in groups { group.width == width }
+  }
+
+  groups.flat_map(group => List.filled(group.count, group.width))
 }
 
 spec fn is_widest_first(groups: [PanelGroup]) -> Bool {
@@ -93,19 +121,3 @@ fn add_panel(edit groups: List<PanelGroup>, width: Length) {
 }
 
 pub fn Panels.seams(self) -> Int { @count - 1 }
-
-// The width of each panel, from left to right, for a layout's plan.
-internal fn Panels.widths(self) -> List<Length> {
-  claim if @count > panels_allowed() { fails :too_many_panels } else { succeeds }
-  claim if succeeds {
-    result.size == @groups.sum(group => group.count)
-      and result.sum(width => width.units) == @groups.sum(group => group.count * group.width.units)
-      and every width in result {
-        any group in @groups { group.width == width }
-      }
-  }
-
-  if @count > max_layout_panels { fail Problem.too_many_panels }
-
-  @groups.flat_map(group => List.filled(group.count, group.width))
-}

@@ -22,6 +22,12 @@ test "the widest piece fits the narrowest loom" {
   expect divide(widest, 0.01).groups == [PanelGroup { count: Int.max_value(), width: 0.01 }]
 }
 
+test "even panels are listed with the wider on the left, unless there are more than 100" {
+  expect even_widths(100, 45) == [33.34, 33.33, 33.33]
+  expect even_widths(100, 1)?.size == 100
+  expect even_widths(100.01, 1) is none
+}
+
 test "uneven panels are listed once for each width, widest first" {
   expect tally([21, 24, 20, 21, 22.5, 24, 21]) == Panels {
     count: 7,

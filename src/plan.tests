@@ -1,12 +1,14 @@
-import ./panels { divide }
+import ./panels { even_widths }
 import ./piece { Layout }
+import ./problem { Problem }
 import ./samples { group_of, plain_cloth }
 import ./sections { spread }
 import ./units { Density }
 
 fn drawn(layout: Layout, width: Length, limit: Length, density: Density = 10) -> (Threads, Plan) {
   piece = Piece { ..plain_cloth(), width_cm: width, warp_threads_per_cm: density }
-  draw(spread(layout, piece), piece, divide(width, limit).widths())
+  widths = even_widths(width, limit) else fail Problem.too_many_panels
+  draw(spread(layout, piece), piece, widths)
 }
 
 fn Plan.in_words(self) -> List<Text> {

@@ -59,7 +59,7 @@ spec fn has_its_seams(widths: [Length], layout: Layout, piece: Piece, limit: Len
   if layout.whole_stripes {
     seams.keeps_stripes_whole(widths, sections.woven_sections(layout, piece), piece, limit)
   } else {
-    panels.divide(piece.width_cm, limit).widths() returns even and widths == even
+    panels.even_widths(piece.width_cm, limit) is some(even) and widths == even
   }
 }
 
@@ -156,13 +156,13 @@ pub fn Quote.new(piece: Piece, weaver: Weaver, collective: Collective) -> Quote 
 }
 
 fn work_out_warp(piece: Piece, limit: Length) -> (Panels, Threads, Plan?) {
-  even = panels.divide(piece.width_cm, limit)
-  layout = piece.layout else return (even, threads.count(piece), none)
+  layout =
+    piece.layout else return (panels.divide(piece.width_cm, limit), threads.count(piece), none)
   across = sections.spread(layout, piece)
   widths = if layout.whole_stripes {
     seams.keep_stripes_whole(sections.as_woven(across, layout, piece), piece, limit)
   } else {
-    even.widths()
+    panels.even_widths(piece.width_cm, limit) else fail Problem.too_many_panels
   }
 
   (warp, winding) = plan.draw(across, piece, widths)

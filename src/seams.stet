@@ -5,8 +5,8 @@ import ./edges {
   Choice, an_edge_cuts_no_stripe, choices_for, cuts_a_stripe, left_edge, preferred_edge, right_edge,
   stripe_spans,
 }
-import ./panels { divide, joined_width }
-import ./piece { Piece, max_layout_panels, panels_allowed }
+import ./panels { even_widths, joined_width }
+import ./piece { Piece, panels_allowed }
 import ./placing { is_a_division, place_seams }
 import ./problem { Problem }
 import ./sections { Section, width_across }
@@ -112,7 +112,7 @@ pub spec fn keeps_stripes_whole(
 ) -> Bool {
   is_weavable(widths, sections, piece, limit)
     and takes_at_least(widths.size, sections, piece, limit)
-    and divide(piece.width_cm, limit).widths() returns even
+    and even_widths(piece.width_cm, limit) is some(even)
     and ((is_a_move(widths, even, sections, piece, limit)
         and is_as_preferred(widths, even, sections, piece, limit))
       or has_no_move(even, sections, piece, limit))
@@ -128,12 +128,10 @@ pub fn keep_stripes_whole(sections: [Section], piece: Piece, limit: Length) -> L
 
   claim if fails Problem(problem) { has_problem(sections, piece, limit, problem) }
 
-  even = divide(piece.width_cm, limit)
-  proof the_width_takes_at_least(even.count, sections, piece, limit)
-
   // Too many panels aren't refused here, since a stripe that's too wide is named first.
-  if even.count <= max_layout_panels
-      and move_to_edges(even.widths(), sections, piece, limit) is some(moved) {
+  if even_widths(piece.width_cm, limit) is some(even)
+      and move_to_edges(even, sections, piece, limit) is some(moved) {
+    proof the_width_takes_at_least(even.size, sections, piece, limit)
     return moved
   }
 
