@@ -4,27 +4,13 @@
 import ./piece { Piece }
 import ./sections { Section, SharedColor, width_across }
 import ./units { Length }
+import ./whole_stripes/rules { cuts_a_stripe, cuts_section }
 
 // A stripe, together with its neighbors of the same color.
 pub data Span { color: SharedColor, left: Int, right: Int }
 
 // Where a seam may go. If it cuts no stripe, both are where it already is.
 pub data Choice { preferred: Int, other: Int }
-
-// Whether a seam there is inside a stripe, or between two of one color, that isn't the ground's.
-pub spec fn cuts_a_stripe(seam: Int, sections: [Section], piece: Piece) -> Bool {
-  any at in 0..sections.size { cuts_section(seam, at, sections, piece) }
-}
-
-spec fn cuts_section(seam: Int, at: Int, sections: [Section], piece: Piece) -> Bool {
-  require 0 <= at < sections.size
-
-  left = width_across(sections[..at])
-  color = sections[at].color
-  color.value != piece.ground_color
-    and (left < seam < left + sections[at].width.units
-      or (seam == left and at > 0 and sections[at - 1].color == color))
-}
 
 // The first place that cuts no stripe, going left from a seam.
 pub spec fn left_edge(seam: Int, sections: [Section], piece: Piece) -> Int {

@@ -3,8 +3,6 @@
 part layout_promises, seam_promises
 
 import ./collective { Collective }
-import ./cuts
-import ./edges
 import ./labor { Labor }
 import ./panels { Panels }
 import ./piece {
@@ -14,12 +12,13 @@ import ./piece {
 import ./plan { Plan }
 import ./prices { Channel, Prices, Sale }
 import ./problem { Problem }
-import ./seams
 import ./sections
 import ./spacing { Spacing, is_within_a_thread }
 import ./threads { Threads }
 import ./units { Amount, Discount, Length, Minutes }
 import ./weaver { Weaver }
+import ./whole_stripes
+import ./whole_stripes/rules { lacks_room }
 import ./yarn { Yarn }
 
 pub type Quote {
@@ -48,7 +47,7 @@ spec fn layout_has_problem(piece: Piece, weaver: Weaver, problem: Problem) -> Bo
   limit = weaver.max_panel_width_cm
   sections.has_problem(layout, piece, problem)
     or if layout.whole_stripes {
-      seams.has_problem(sections.woven_sections(layout, piece), piece, limit, problem)
+      lacks_room(sections.woven_sections(layout, piece), piece, limit, problem)
     } else {
       problem is :too_many_panels and piece.width_cm.units > panels_allowed() * limit.units
     }
@@ -57,7 +56,7 @@ spec fn layout_has_problem(piece: Piece, weaver: Weaver, problem: Problem) -> Bo
 // Whether these are the even panels, unless the layout asks for whole stripes.
 spec fn has_its_seams(widths: [Length], layout: Layout, piece: Piece, limit: Length) -> Bool {
   if layout.whole_stripes {
-    seams.keeps_stripes_whole(widths, sections.woven_sections(layout, piece), piece, limit)
+    whole_stripes.are_the_right_panels(widths, sections.woven_sections(layout, piece), piece, limit)
   } else {
     panels.even_widths(piece.width_cm, limit) is some(even) and widths == even
   }
@@ -160,7 +159,7 @@ fn work_out_warp(piece: Piece, limit: Length) -> (Panels, Threads, Plan?) {
     piece.layout else return (panels.divide(piece.width_cm, limit), threads.count(piece), none)
   across = sections.spread(layout, piece)
   widths = if layout.whole_stripes {
-    seams.keep_stripes_whole(sections.as_woven(across, layout, piece), piece, limit)
+    whole_stripes.panel_widths(sections.as_woven(across, layout, piece), piece, limit)
   } else {
     panels.even_widths(piece.width_cm, limit) else fail Problem.too_many_panels
   }

@@ -2,14 +2,18 @@
 
 part of quote
 
+import ./whole_stripes/lemmas
+import ./whole_stripes/rules { cuts_a_stripe, is_weavable }
+import ./whole_stripes/seam_positions { seam_after }
+
 pub proof fn no_seam_cuts_a_stripe(piece: Piece, weaver: Weaver, collective: Collective, at: Int) {
   claim if piece.layout is some(layout)
       and layout.whole_stripes
       and Quote.new(piece, weaver, collective) returns quote
       and 0 < at < quote.panels.count {
     quote.plan is some(winding)
-      and not edges.cuts_a_stripe(
-        seams.seam_after(at, plan.widths_in(winding)),
+      and not cuts_a_stripe(
+        seam_after(at, plan.widths_in(winding)),
         sections.sections_of(layout, piece),
         piece,
       )
@@ -19,11 +23,7 @@ pub proof fn no_seam_cuts_a_stripe(piece: Piece, weaver: Weaver, collective: Col
       and Quote.new(piece, weaver, collective) returns quote
       and quote.plan is some(winding)
       and 0 < at < quote.panels.count {
-    cuts.a_hidden_ground_only_adds_cuts(
-      seams.seam_after(at, plan.widths_in(winding)),
-      layout,
-      piece,
-    )
+    lemmas.a_hidden_ground_only_adds_cuts(seam_after(at, plan.widths_in(winding)), layout, piece)
   }
 }
 
@@ -54,8 +54,8 @@ pub proof fn only_ground_meets_itself_at_a_seam(
     spacing = Spacing { width: piece.width_cm, threads: quote.threads.total }
     widths = plan.widths_in(winding)
     plan.panels_hold_the_threads_before_a_seam(at, winding.panels, widths, spacing)
-    cuts.a_seam_between_like_threads_cuts(
-      seams.seam_after(at, widths),
+    lemmas.a_seam_between_like_threads_cuts(
+      seam_after(at, widths),
       plan.colors_across(winding.panels),
       layout,
       piece,
@@ -73,7 +73,7 @@ pub proof fn a_piece_that_fits_gets_the_fewest_panels(
   widths: List<Length>,
 ) {
   require piece.layout == layout, layout.whole_stripes, widths.size <= panels_allowed()
-  require seams.is_weavable(
+  require is_weavable(
     widths,
     sections.woven_sections(layout, piece),
     piece,

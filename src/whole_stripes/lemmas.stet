@@ -1,13 +1,13 @@
 // Shows that a seam which cuts none of the woven sections cuts no stripe, whether as she entered it
 // or as its threads lie. Only proofs use this.
 
-import ./edges { cuts_a_stripe }
-import ./piece { Layout, Piece, holds_a_thread, thread_total }
-import ./plan { a_section_gets_its_part, follows_the_sections, holder_of, start_of }
-import ./sections {
-  Section, SharedColor, layout_fits, left_stripes, sections_of, width_across, woven_sections,
+import ../piece { Layout, Piece, holds_a_thread, thread_total }
+import ../plan { a_section_gets_its_part, follows_the_sections, holder_of, start_of }
+import ../sections {
+  SharedColor, layout_fits, left_stripes, sections_of, width_across, woven_sections,
 }
-import ./spacing { Spacing, a_stretch_gets_its_part, all_centers_are_inside, centers_before }
+import ../spacing { Spacing, a_stretch_gets_its_part, all_centers_are_inside, centers_before }
+import ./rules { cuts_a_stripe }
 
 pub proof fn a_hidden_ground_only_adds_cuts(seam: Int, layout: Layout, piece: Piece) {
   spec entered = sections_of(layout, piece)

@@ -1,12 +1,13 @@
 import ./piece { Layout }
 import ./samples { group_of, plain_cloth }
 import ./sections { spread }
+import ./units { Cm }
 
 // The ground is white.
 fn moved(stripes: [(Str, Length)], width: Length, limit: Length) -> List<Length> {
   piece = Piece { ..plain_cloth(), width_cm: width, warp_threads_per_cm: 100 }
   across = spread(Layout { groups: [group_of(stripes)] }, piece)
-  keep_stripes_whole(across, piece, limit)
+  panel_widths(across, piece, limit)
 }
 
 test "a seam may move until a panel is just at her limit" {

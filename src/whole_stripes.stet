@@ -1,64 +1,18 @@
-// Keeps seams out of the stripes, and each panel within the weaver's limit. The piece's own two
-// edges are treated as seams that never move, so that each panel lies between two seams.
+// Divides a piece into panels that fit the weaver's loom and keep its stripes whole.
 
 import ./edges {
-  Choice, an_edge_cuts_no_stripe, choices_for, cuts_a_stripe, left_edge, preferred_edge, right_edge,
-  stripe_spans,
+  Choice, an_edge_cuts_no_stripe, choices_for, left_edge, preferred_edge, right_edge, stripe_spans,
 }
 import ./panels { even_widths, joined_width }
 import ./piece { Piece, panels_allowed }
 import ./placing { is_a_division, place_seams }
 import ./problem { Problem }
 import ./sections { Section, width_across }
-import ./units { Cm, Length }
-
-// Where the seam is that has this many panels on its left.
-pub spec fn seam_after(count: Int, widths: [Length]) -> Int {
-  require 0 <= count <= widths.size
-
-  joined_width(widths[..count])
+import ./units { Length }
+import ./whole_stripes/rules {
+  cuts_a_stripe, is_weavable, lacks_room, outruns_a_panel, takes_at_least,
 }
-
-// Whether she could weave the piece in these panels, with every stripe whole.
-pub spec fn is_weavable(
-  widths: [Length],
-  sections: [Section],
-  piece: Piece,
-  limit: Length,
-) -> Bool {
-  joined_width(widths) == piece.width_cm.units
-    and (every width in widths { width <= limit })
-    and every at in 0..=widths.size { not cuts_a_stripe(seam_after(at, widths), sections, piece) }
-}
-
-// Whether there's no way to do that in fewer panels.
-pub spec fn takes_at_least(count: Int, sections: [Section], piece: Piece, limit: Length) -> Bool {
-  every widths: List<Length> {
-    if is_weavable(widths, sections, piece, limit) { widths.size >= count }
-  }
-}
-
-// Whether a panel that began at `left` would end inside a stripe, however wide she wove it.
-spec fn outruns_a_panel(left: Int, sections: [Section], piece: Piece, limit: Length) -> Bool {
-  every seam in left + 1..=left + limit.units { cuts_a_stripe(seam, sections, piece) }
-}
-
-// Whether keeping the stripes whole really has this problem.
-pub spec fn has_problem(
-  sections: [Section],
-  piece: Piece,
-  limit: Length,
-  problem: Problem,
-) -> Bool {
-  takes_at_least(panels_allowed() + 1, sections, piece, limit) and match problem {
-    :too_many_panels => true
-    :stripe_wider_than_limit(color) => any at in 0..sections.size {
-      sections[at].color.value == color
-        and outruns_a_panel(width_across(sections[..at]), sections, piece, limit)
-    }
-    else => false
-  }
-}
+import ./whole_stripes/seam_positions { seam_after, seams_around, seams_of, widths_between }
 
 // Whether each seam is on an edge of the stripe that it cut, or has stayed if it cut none, and each
 // panel fits her loom.
@@ -104,7 +58,7 @@ pub spec fn is_as_preferred(
 
 // Whether these are the fewest panels that she could weave, and are the even ones with their seams
 // moved if any such move fits.
-pub spec fn keeps_stripes_whole(
+pub spec fn are_the_right_panels(
   widths: [Length],
   sections: [Section],
   piece: Piece,
@@ -119,14 +73,14 @@ pub spec fn keeps_stripes_whole(
 }
 
 // Returns the panels' widths, from left to right.
-pub fn keep_stripes_whole(sections: [Section], piece: Piece, limit: Length) -> List<Length> {
+pub fn panel_widths(sections: [Section], piece: Piece, limit: Length) -> List<Length> {
   proved require width_across(sections) == piece.width_cm.units
 
   claim if succeeds {
-    keeps_stripes_whole(result, sections, piece, limit) and result.size <= panels_allowed()
+    are_the_right_panels(result, sections, piece, limit) and result.size <= panels_allowed()
   }
 
-  claim if fails Problem(problem) { has_problem(sections, piece, limit, problem) }
+  claim if fails Problem(problem) { lacks_room(sections, piece, limit, problem) }
 
   // Too many panels aren't refused here, since a stripe that's too wide is named first.
   if even_widths(piece.width_cm, limit) is some(even)
@@ -158,7 +112,7 @@ fn divide_afresh(sections: [Section], piece: Piece, limit: Length) -> List<Lengt
   }
 
   claim if succeeds { takes_at_least(result.size, sections, piece, limit) }
-  claim if fails Problem(problem) { has_problem(sections, piece, limit, problem) }
+  claim if fails Problem(problem) { lacks_room(sections, piece, limit, problem) }
 
   spans = stripe_spans(sections, piece)
   if spans.first_where(span => span.right - span.left > limit.units) is some(wide) {
@@ -322,32 +276,4 @@ fn leftmost_fit(choices: [Choice], limit: Length) -> List<Int>? {
   }
 
   seams
-}
-
-spec fn seams_of(widths: [Length]) -> [Int] {
-  range_list(0, widths.size + 1).map(at => seam_after(at, widths))
-}
-
-fn seams_around(widths: [Length]) -> List<Int> {
-  proved require joined_width(widths) <= Int.max_value()
-
-  claim result.size == widths.size + 1
-  claim every at, seam in result { seam == seam_after(at, widths) }
-
-  var seams: List<Int> = [0]
-  for at, width in widths { seams.push(seams[at] + width.units) }
-  seams
-}
-
-fn widths_between(seams: [Int]) -> List<Length> {
-  proved require seams.size >= 1 and seams[0] == 0
-  proved require every at in 1..seams.size { 0 <= seams[at - 1] < seams[at] }
-
-  claim result.size == seams.size - 1
-  claim every at, width in result { width.units == seams[at + 1] - seams[at] }
-  claim every at, seam in seams { seam == seam_after(at, result) }
-
-  var widths = List<Length>()
-  for at in 1..seams.size { widths.push(Cm.units(seams[at] - seams[at - 1])) }
-  widths
 }
