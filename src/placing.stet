@@ -1,10 +1,10 @@
 // Places seams afresh, for the fewest panels that fit the weaver's loom and cut no stripe. A place
 // is in hundredths of a centimeter from the left of the piece, whose own two edges count as seams.
 
-import ./edges { Span, are_in_order, edges_around, is_inside }
 import ./piece { max_layout_panels, panels_allowed }
 import ./problem { Problem }
-import ./units { Count, Length }
+import ./units { Length }
+import ./whole_stripes/stripe_spans { Span, are_in_order, edges_around, is_inside }
 
 // Whether the seams divide the whole width into panels that fit, and cut no stripe.
 pub spec fn is_a_division(seams: [Int], spans: [Span], width: Length, limit: Length) -> Bool {

@@ -1,6 +1,6 @@
-import ./piece { Layout }
-import ./samples { group_of, plain_cloth }
-import ./sections { as_woven, spread }
+import ../piece { Layout }
+import ../samples { group_of, plain_cloth }
+import ../sections { as_woven, spread }
 
 // The plain cloth is 80 cm wide, with a white ground. The preferred edge comes first.
 fn edges_for(seam: Int, stripes: [(Str, Length)], mirrored: Bool = false) -> (Int, Int) {
