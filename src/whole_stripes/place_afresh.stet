@@ -1,13 +1,62 @@
-// Places seams afresh, for the fewest panels that fit the weaver's loom and cut no stripe. A place
-// is in hundredths of a centimeter from the left of the piece, whose own two edges count as seams.
+// The second way to keep stripes whole: the even panels are set aside, and the seams are placed for
+// the fewest panels that fit the weaver's loom and cut no stripe.
 
-import ./piece { max_layout_panels, panels_allowed }
-import ./problem { Problem }
-import ./units { Length }
-import ./whole_stripes/stripe_spans { Span, are_in_order, edges_around, is_inside }
+import ../piece { Piece, max_layout_panels, panels_allowed }
+import ../problem { Problem }
+import ../sections { Section, width_across }
+import ../units { Length }
+import ./rules { is_weavable, lacks_room, outruns_a_panel, takes_at_least }
+import ./seam_positions { seam_after, seams_of, widths_between }
+import ./stripe_spans { Span, are_in_order, edges_around, is_inside, stripe_spans }
+
+// Returns the panels' widths, from left to right.
+pub fn place_afresh(sections: [Section], piece: Piece, limit: Length) -> List<Length> {
+  proved require width_across(sections) == piece.width_cm.units
+
+  claim if succeeds {
+    is_weavable(result, sections, piece, limit) and result.size <= panels_allowed()
+  }
+
+  claim if succeeds { takes_at_least(result.size, sections, piece, limit) }
+  claim if fails Problem(problem) { lacks_room(sections, piece, limit, problem) }
+
+  spans = stripe_spans(sections, piece)
+  if spans.first_where(span => span.right - span.left > limit.units) is some(wide) {
+    prove every widths: List<Length> { not is_weavable(widths, sections, piece, limit) } by {
+      no_seam_passes_a_wide_stripe(widths.size, widths, wide.left, sections, piece, limit)
+    }
+
+    fail Problem.stripe_wider_than_limit(wide.color.value)
+  }
+
+  prove every widths: List<Length> {
+    if is_weavable(widths, sections, piece, limit) {
+      is_a_division(seams_of(widths), spans, piece.width_cm, limit)
+    }
+  }
+
+  widths_between(place_seams(spans, piece.width_cm, limit))
+}
+
+proof fn no_seam_passes_a_wide_stripe(
+  count: Int,
+  widths: [Length],
+  left: Int,
+  sections: [Section],
+  piece: Piece,
+  limit: Length,
+) {
+  require 0 <= count <= widths.size, left >= 0, outruns_a_panel(left, sections, piece, limit)
+
+  claim if is_weavable(widths, sections, piece, limit) { seam_after(count, widths) <= left }
+
+  if count > 0 {
+    no_seam_passes_a_wide_stripe(count - 1, widths, left, sections, piece, limit)
+  }
+}
 
 // Whether the seams divide the whole width into panels that fit, and cut no stripe.
-pub spec fn is_a_division(seams: [Int], spans: [Span], width: Length, limit: Length) -> Bool {
+spec fn is_a_division(seams: [Int], spans: [Span], width: Length, limit: Length) -> Bool {
   seams.size >= 1
     and seams[0] == 0
     and seams[seams.size - 1] == width.units
@@ -15,7 +64,8 @@ pub spec fn is_a_division(seams: [Int], spans: [Span], width: Length, limit: Len
     and every at in 1..seams.size { 0 < seams[at] - seams[at - 1] <= limit.units }
 }
 
-pub fn place_seams(spans: [Span], width: Length, limit: Length) -> List<Int> {
+// From left to right, each panel aims at an even share of the width that's left.
+fn place_seams(spans: [Span], width: Length, limit: Length) -> List<Int> {
   proved require are_in_order(spans, width.units)
 
   claim succeeds or fails :too_many_panels
@@ -54,7 +104,11 @@ pub fn place_seams(spans: [Span], width: Length, limit: Length) -> List<Int> {
     remaining = panel_count - done
     aim = from + (width.units - from).ceil_div(remaining)
     prove aim - from <= limit.units and aim <= width.units
-    seams.push(nearest_seam(max(aim, starts[remaining - 1]), from, spans, width, limit))
+
+    // Any further left than this, and the panels after this one couldn't reach the right edge.
+    leftmost = starts[remaining - 1]
+    next = if aim < leftmost { leftmost } else { nearest_seam(aim, from, spans, width, limit) }
+    seams.push(next)
   }
 
   seams

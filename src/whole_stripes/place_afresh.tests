@@ -1,4 +1,4 @@
-import ./units { Cm }
+import ../units { Cm }
 
 fn placed(stripes: [(Int, Int)], width: Int, limit: Int) -> List<Int> {
   spans = stripes.map(((left, right)) => Span { color: Frozen.of("red"), left, right })
