@@ -2,6 +2,10 @@
 
 part of quote
 
+import ./piece { Layout }
+import ./sections
+import ./spacing { Spacing, is_within_a_thread }
+
 // She winds every thread that's priced, and none that no yarn is bought for.
 pub proof fn the_plan_is_the_priced_warp(
   piece: Piece,

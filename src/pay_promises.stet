@@ -2,9 +2,10 @@
 
 part of quote
 
-import ./piece { has_a_band_of, has_a_stripe_of, length_of_a_thread }
+import ./piece { has_a_band_of, has_a_stripe_of, holds_a_thread, length_of_a_thread }
 import ./prices { Channel, Sale }
 import ./units { Amount, Discount }
+import ./warp { changes_at_stripes }
 
 // Whether she gets all that's left of the buyer's money, and that pays for her hours at the rate.
 spec fn pays_her_hours(sale: Sale, quote: Quote, collective: Collective) -> Bool {
@@ -87,7 +88,7 @@ pub proof fn a_timed_warp_only_adds_warping(piece: Piece, weaver: Weaver, collec
       weaver,
       timed.panels.count,
       timed.threads.total,
-      changes_in(piece, timed.plan),
+      changes_to_wind(piece, timed.plan),
     )
   }
 }
@@ -115,7 +116,7 @@ pub proof fn every_color_change_is_paid_for(piece: Piece, weaver: Weaver, collec
     }
 
     prove winding.panels.sum(panel => plan.changes_along(plan.colors_of(panel.runs)))
-      == plan.changes_in(winding)
+      == plan.changes_between_runs(winding)
   }
 }
 

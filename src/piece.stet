@@ -66,24 +66,6 @@ pub spec fn has_a_band_of(color: Str, piece: Piece) -> Bool {
   }
 }
 
-// `stripes` have no order, so each is taken to lie in the ground, with a change at both its edges.
-pub spec fn changes_at_stripes(piece: Piece) -> Int {
-  piece.stripes.sum(stripe => if stripe.color == piece.ground_color { 0 } else { 2 * stripe.count })
-}
-
-internal fn Piece.stripe_changes(self) -> Int {
-  claim if succeeds { result == changes_at_stripes(self) }
-
-  var changes = 0
-  for stripe in @stripes {
-    if stripe.color != @ground_color {
-      changes = exact.add(changes, exact.multiply(2, stripe.count))
-    }
-  }
-
-  changes
-}
-
 pub spec fn bands_fit(piece: Piece) -> Bool {
   piece.bands.sum(band => band.length_cm.units * band.count) <= piece.length_cm.units
 }

@@ -24,7 +24,8 @@ pub data PanelPlan { width: Length, threads: Int, runs: List<Run> }
 // The panels are from left to right.
 pub data Plan { thread_length: Cm, panels: List<PanelPlan> } where panels.size <= max_layout_panels
 
-// Returns the warp twice: counted by color for buying its yarn, and as a plan for winding it.
+// Returns the threads twice: counted by color for buying their yarn, and as a plan for winding
+// them.
 pub fn draw(sections: [Section], piece: Piece, widths: [Length]) -> (Threads, Plan) {
   proved require width_across(sections) == piece.width_cm.units
   proved require joined_width(widths) == piece.width_cm.units and widths.size <= max_layout_panels
@@ -35,22 +36,22 @@ pub fn draw(sections: [Section], piece: Piece, widths: [Length]) -> (Threads, Pl
 
   total = count_across(piece.width_cm, piece.warp_threads_per_cm)
   spacing = Spacing { width: piece.width_cm, threads: total }
-  warp = wind(sections, spacing)
+  uncut = wind(sections, spacing)
   plan = Plan {
     thread_length: Cm.units(piece.thread_length()),
-    panels: cut_at_seams(warp, widths, spacing),
+    panels: cut_at_seams(uncut, widths, spacing),
   }
 
-  (Threads { total, by_color: count_colors(warp, sections) }, plan)
+  (Threads { total, by_color: count_colors(uncut, sections) }, plan)
 }
 
 // Each run after a panel's first is a change.
-pub spec fn changes_in(plan: Plan) -> Int {
+pub spec fn changes_between_runs(plan: Plan) -> Int {
   plan.panels.sum(panel => if panel.runs.size == 0 { 0 } else { panel.runs[1..].size })
 }
 
 pub fn Plan.color_changes(self) -> Int {
-  claim result == changes_in(self)
+  claim result == changes_between_runs(self)
 
   @panels.sum(panel => max(panel.runs.size - 1, 0))
 }
@@ -85,38 +86,39 @@ fn wind(sections: [Section], spacing: Spacing) -> List<Run> {
   runs
 }
 
-fn cut_at_seams(warp: [Run], widths: [Length], spacing: Spacing) -> List<PanelPlan> {
-  proved require joined_width(widths) == spacing.width.units and threads_in(warp) == spacing.threads
+fn cut_at_seams(uncut: [Run], widths: [Length], spacing: Spacing) -> List<PanelPlan> {
+  proved require joined_width(widths) == spacing.width.units
+    and threads_in(uncut) == spacing.threads
 
-  claim colors_across(result) == colors_of(warp)
+  claim colors_across(result) == colors_of(uncut)
   claim follows_the_seams(result, widths, spacing)
 
   proof all_centers_are_inside(spacing)
   var panels = List<PanelPlan>(), seam = 0
   for at, width in widths {
     invariant seam == joined_width(widths[..at]) and panels.size == at
-    invariant colors_across(panels) == colors_of(warp)[..centers_before(seam, spacing)]
+    invariant colors_across(panels) == colors_of(uncut)[..centers_before(seam, spacing)]
 
     proof a_stretch_gets_its_part(seam, seam + width.units, spacing)
     from = spacing.threads_before(seam)
     seam += width.units
     to = spacing.threads_before(seam)
-    panels.push(PanelPlan { width, threads: to - from, runs: runs_between(warp, from, to) })
+    panels.push(PanelPlan { width, threads: to - from, runs: runs_between(uncut, from, to) })
   }
 
   panels
 }
 
 // The runs of the threads from..to, counted from 0 at the left edge.
-fn runs_between(warp: [Run], from: Int, to: Int) -> List<Run> {
-  proved require 0 <= from <= to <= threads_in(warp) <= Int.max_value()
+fn runs_between(uncut: [Run], from: Int, to: Int) -> List<Run> {
+  proved require 0 <= from <= to <= threads_in(uncut) <= Int.max_value()
 
-  claim colors_of(result) == colors_of(warp)[from..to] and changes_color_each_time(result)
+  claim colors_of(result) == colors_of(uncut)[from..to] and changes_color_each_time(result)
 
   var runs = List<Run>(), start = 0
-  for at, run in warp {
-    invariant start == threads_in(warp[..at]) and changes_color_each_time(runs)
-    invariant colors_of(runs) == colors_of(warp[..at])[min(from, start)..min(to, start)]
+  for at, run in uncut {
+    invariant start == threads_in(uncut[..at]) and changes_color_each_time(runs)
+    invariant colors_of(runs) == colors_of(uncut[..at])[min(from, start)..min(to, start)]
 
     end = start + run.threads
     add_threads(edit runs, run.color, end.clamp(from, to) - start.clamp(from, to))
@@ -144,23 +146,23 @@ fn add_threads(edit runs: List<Run>, color: SharedColor, threads: Int) {
   }
 }
 
-fn count_colors(warp: [Run], sections: [Section]) -> List<ColorCount> {
-  proved require threads_in(warp) <= Int.max_value()
-  proved require every run in warp {
+fn count_colors(uncut: [Run], sections: [Section]) -> List<ColorCount> {
+  proved require threads_in(uncut) <= Int.max_value()
+  proved require every run in uncut {
     any section in sections { section.color == run.color }
   }
 
   claim lists_the_colors(result, sections)
-  claim every each in result { each.threads == threads_of(each.color, warp) }
-  claim result.sum(each => each.threads) == threads_in(warp)
+  claim every each in result { each.threads == threads_of(each.color, uncut) }
+  claim result.sum(each => each.threads) == threads_in(uncut)
 
   var counts = Map<Text, Int>()
 
   // A ground is listed even if it gets no thread.
   for section in sections { counts[section.color.value] = 0 }
-  for at, run in warp {
-    invariant counts.values().sum() == threads_in(warp[..at])
-    invariant every color: Text { (counts.get(color) else 0) == threads_of(color, warp[..at]) }
+  for at, run in uncut {
+    invariant counts.values().sum() == threads_in(uncut[..at])
+    invariant every color: Text { (counts.get(color) else 0) == threads_of(color, uncut[..at]) }
     invariant every color: Text {
       counts.has(color) == any section in sections { section.color.value == color }
     }

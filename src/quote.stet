@@ -5,19 +5,14 @@ part layout_promises, pay_promises, seam_promises
 import ./collective { Collective }
 import ./labor { Labor }
 import ./panels { Panels }
-import ./piece {
-  Layout, Piece, bands_fit, changes_at_stripes, holds_a_thread, panels_allowed, thread_total,
-}
+import ./piece { Piece, bands_fit, thread_total }
 import ./plan { Plan }
 import ./prices { Prices }
 import ./problem { Problem }
-import ./sections
-import ./spacing { Spacing, is_within_a_thread }
 import ./threads { Threads }
-import ./units { Length, Minutes }
+import ./units { Minutes }
+import ./warp { changes_to_wind, is_planned, layout_has_problem, work_out_warp }
 import ./weaver { Weaver }
-import ./whole_stripes
-import ./whole_stripes/rules { lacks_room }
 import ./yarn { Yarn }
 
 pub type Quote {
@@ -30,52 +25,10 @@ pub type Quote {
   pub readonly prices: Prices,
 }
 
-spec fn changes_in(piece: Piece, winding: Plan?) -> Int {
-  if winding is some(drawn) { plan.changes_in(drawn) } else { changes_at_stripes(piece) }
-}
-
 spec fn lacks_a_change_speed(piece: Piece, weaver: Weaver) -> Bool {
   weaver.color_changes_per_hour is none
-    and work_out_warp(piece, weaver.max_panel_width_cm) returns (_, _, winding)
-    and changes_in(piece, winding) > 0
-}
-
-// Whether the piece has a layout, and that really has this problem.
-spec fn layout_has_problem(piece: Piece, weaver: Weaver, problem: Problem) -> Bool {
-  layout = piece.layout else return false
-  limit = weaver.max_panel_width_cm
-  sections.has_problem(layout, piece, problem)
-    or if layout.whole_stripes {
-      lacks_room(sections.woven_sections(layout, piece), piece, limit, problem)
-    } else {
-      problem is :too_many_panels and piece.width_cm.units > panels_allowed() * limit.units
-    }
-}
-
-// Whether these are the even panels, unless the layout asks for whole stripes.
-spec fn has_its_seams(widths: [Length], layout: Layout, piece: Piece, limit: Length) -> Bool {
-  if layout.whole_stripes {
-    whole_stripes.are_the_right_panels(widths, sections.woven_sections(layout, piece), piece, limit)
-  } else {
-    panels.even_widths(piece.width_cm, limit) is some(even) and widths == even
-  }
-}
-
-// Whether a piece with a layout has the plan that it asks for, and any other piece has none.
-spec fn is_planned(
-  piece: Piece,
-  limit: Length,
-  division: Panels,
-  warp: Threads,
-  winding: Plan?,
-) -> Bool {
-  layout = piece.layout else return winding is none
-  drawn = winding else return false
-  widths = plan.widths_in(drawn)
-  sections.layout_fits(layout, piece)
-    and has_its_seams(widths, layout, piece, limit)
-    and panels.is_a_tally(division, widths)
-    and plan.is_drawn_from(drawn, warp, sections.sections_of(layout, piece), piece, widths)
+    and work_out_warp(piece, weaver.max_panel_width_cm) returns warp
+    and changes_to_wind(piece, warp.plan) > 0
 }
 
 pub fn Quote.new(piece: Piece, weaver: Weaver, collective: Collective) -> Quote fails Problem {
@@ -87,7 +40,7 @@ pub fn Quote.new(piece: Piece, weaver: Weaver, collective: Collective) -> Quote 
       or threads.has_problem(piece, problem)
       or yarn.has_problem(piece, collective, problem)
       or labor.has_problem(piece, weaver, problem)
-      or layout_has_problem(piece, weaver, problem)
+      or layout_has_problem(piece, weaver.max_panel_width_cm, problem)
       or (problem is :no_color_change_speed and lacks_a_change_speed(piece, weaver))
   }
 
@@ -124,7 +77,7 @@ pub fn Quote.new(piece: Piece, weaver: Weaver, collective: Collective) -> Quote 
       weaver,
       result.panels.count,
       result.threads.total,
-      changes_in(piece, result.plan),
+      changes_to_wind(piece, result.plan),
     ) and result.minutes == labor.minutes_in(result.labor)
   }
 
@@ -137,32 +90,17 @@ pub fn Quote.new(piece: Piece, weaver: Weaver, collective: Collective) -> Quote 
     prices.follows_the_terms(result.prices, result.minutes, collective)
   }
 
-  (division, warp, winding) = work_out_warp(piece, weaver.max_panel_width_cm)
-  change_count = winding?.color_changes() else piece.stripe_changes()
-  materials = yarn.estimate(piece, warp, collective)
-  work = labor.estimate(piece, weaver, division, warp.total, change_count)
+  warp = work_out_warp(piece, weaver.max_panel_width_cm)
+  materials = yarn.estimate(piece, warp.threads, collective)
+  work = labor.estimate(piece, weaver, warp.panels, warp.threads.total, warp.color_changes)
   minutes = work.total()
   Quote {
-    panels: division,
-    threads: warp,
-    plan: winding,
+    panels: warp.panels,
+    threads: warp.threads,
+    plan: warp.plan,
     yarn: materials,
     labor: work,
     minutes,
     prices: Prices.new(materials.cost, minutes, collective),
   }
-}
-
-fn work_out_warp(piece: Piece, limit: Length) -> (Panels, Threads, Plan?) {
-  layout =
-    piece.layout else return (panels.divide(piece.width_cm, limit), threads.count(piece), none)
-  across = sections.spread(layout, piece)
-  widths = if layout.whole_stripes {
-    whole_stripes.panel_widths(sections.as_woven(across, layout, piece), piece, limit)
-  } else {
-    panels.even_widths(piece.width_cm, limit) else fail Problem.too_many_panels
-  }
-
-  (warp, winding) = plan.draw(across, piece, widths)
-  (panels.tally(widths), warp, winding)
 }

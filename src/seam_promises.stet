@@ -2,6 +2,8 @@
 
 part of quote
 
+import ./piece { panels_allowed }
+import ./units { Length }
 import ./whole_stripes/lemmas
 import ./whole_stripes/rules { cuts_a_stripe, is_weavable }
 import ./whole_stripes/seam_positions { seam_after }
