@@ -51,7 +51,7 @@ test "a warp whose time would overflow is refused" {
 }
 
 test "color changes are timed together, however long a warp she timed" {
-  weaver = Weaver { ..sample_weaver(), color_changes_per_hour: 40, timed_warp_cm: each(none, 50) }
+  weaver = Weaver { ..sample_weaver(), timed_warp_cm: each(none, 50) }
   plain = labor_for(plain_cloth(), weaver)
   changing = labor_for(plain_cloth(), weaver, change_count: 5)
   expect plain.color_changes == 0
@@ -60,7 +60,9 @@ test "color changes are timed together, however long a warp she timed" {
 }
 
 test "a color change that she has no speed for is refused" {
-  expect labor_for(plain_cloth(), change_count: 1) fails :no_color_change_speed
+  weaver = Weaver { ..sample_weaver(), color_changes_per_hour: none }
+  expect labor_for(plain_cloth(), weaver) == labor_for(plain_cloth())
+  expect labor_for(plain_cloth(), weaver, change_count: 1) fails :no_color_change_speed
 }
 
 test "each band is timed at her speed for its pattern, on top of the plain weave" {

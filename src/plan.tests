@@ -1,22 +1,15 @@
-import ./panels { even_widths }
 import ./piece { Layout }
-import ./problem { Problem }
-import ./samples { group_of, plain_cloth }
-import ./sections { spread }
+import ./samples { as_pairs, group_of, laid_out, layout_of }
 import ./units { Density }
+import ./warp { work_out_warp }
 
 fn drawn(layout: Layout, width: Length, limit: Length, density: Density = 10) -> (Threads, Plan) {
-  piece = Piece { ..plain_cloth(), width_cm: width, warp_threads_per_cm: density }
-  widths = even_widths(width, limit) else fail Problem.too_many_panels
-  draw(spread(layout, piece), piece, widths)
+  warp = work_out_warp(laid_out(layout, width, density), limit)
+  (warp.threads, warp.plan else panic("a layout gets a plan"))
 }
 
 fn Plan.in_words(self) -> List<Text> {
   @panels.map(panel => panel.runs.map(run => "{run.color} {run.threads}").join(", "))
-}
-
-fn counts(threads: Threads) -> List<(Text, Int)> {
-  threads.by_color.map(each => (each.color, each.threads))
 }
 
 test "a seam cuts a stripe, and neighbors of one color are one run" {
@@ -25,27 +18,27 @@ test "a seam cuts a stripe, and neighbors of one color are one run" {
   expect plan.in_words() == ["red 30, blue 20", "blue 10, white 40"]
   expect plan.color_changes() == 2
   expect plan.thread_length == 125
-  expect counts(threads) == [("red", 30), ("blue", 30), ("white", 40)]
+  expect as_pairs(threads) == [("red", 30), ("blue", 30), ("white", 40)]
 }
 
 test "a center on an edge goes toward the middle, and one at the very middle goes left" {
-  layout = Layout { mirrored: true, groups: [group_of([("red", 0.25)])] }
+  layout = layout_of([("red", 0.25)], mirrored: true)
   expect drawn(layout, width: 1.1, limit: 0.55).1.in_words() == ["red 2, white 4", "white 3, red 2"]
 
-  half = Layout { groups: [group_of([("red", 0.55)])] }
+  half = layout_of([("red", 0.55)])
   expect drawn(half, width: 1.1, limit: 5).1.in_words() == ["red 6, white 5"]
 }
 
 test "a stripe across the middle gets a whole thread extra if a center is on each of its edges" {
-  layout = Layout { groups: [group_of([("red", 0.45), ("blue", 0.1)])] }
+  layout = layout_of([("red", 0.45), ("blue", 0.1)])
   expect drawn(layout, width: 1, limit: 5).1.in_words() == ["red 4, blue 2, white 4"]
 }
 
 test "a ground that gets no thread is listed, but doesn't part the stripes beside it" {
-  layout = Layout { mirrored: true, groups: [group_of([("red", 0.98)])] }
+  layout = layout_of([("red", 0.98)], mirrored: true)
   (threads, plan) = drawn(layout, width: 2, limit: 5)
   expect plan.in_words() == ["red 20"]
-  expect counts(threads) == [("red", 20), ("white", 0)]
+  expect as_pairs(threads) == [("red", 20), ("white", 0)]
 }
 
 test "a panel that gets no thread has no runs, and no color changes" {
@@ -56,7 +49,7 @@ test "a panel that gets no thread has no runs, and no color changes" {
 
 test "the most threads that can be counted are planned exactly" {
   widest = Cm.units(Int.max_value())
-  layout = Layout { mirrored: true, groups: [group_of([("red", 0.01)])] }
+  layout = layout_of([("red", 0.01)], mirrored: true)
   expect drawn(layout, width: widest, limit: widest, density: 100).1.in_words()
     == ["red 1, white {Int.max_value() - 2}, red 1"]
 }
@@ -76,7 +69,7 @@ test "equal stripes may differ by a thread, unless every width is a whole number
 test "very fine stripes can leave a color 31% from its part" {
   layout = Layout { groups: [group_of([("red", 0.06), ("white", 0.19)], repeat: 120)] }
   (threads, _) = drawn(layout, width: 30, limit: 42, density: 24)
-  expect counts(threads) == [("red", 120), ("white", 600)]  // Red's part is 172.8.
+  expect as_pairs(threads) == [("red", 120), ("white", 600)]  // Red's part is 172.8.
 }
 
 // The rest compares the plan with a model that places one thread at a time. Its widths are in
@@ -144,7 +137,7 @@ test "each thread is in the stripe and the panel that hold its center" (
   }
 
   (threads, plan) = drawn(layout, Cm.units(full), Cm.units(limit))
-  expect counts(threads) == tally.map((color, count) => (color, count))
+  expect as_pairs(threads) == tally.map((color, count) => (color, count))
   expect plan.panels.map(panel => panel.width.units) == panel_widths
   expect plan.panels.map(panel => panel.threads) == wound.map(colors => colors.size)
   expect plan.in_words() == wound.map(

@@ -1,6 +1,6 @@
 import ./collective { YarnPrice }
 import ./piece { Band, Layout, Stripe }
-import ./samples { group_of, plain_cloth, sample_collective, sample_weaver }
+import ./samples { laid_out, layout_of, plain_cloth, sample_collective, sample_weaver }
 import ./units { Cm, Money, PerCm, PerHour, Percent, Speed }
 
 test "a cloth with a band of birds, priced by hand" {
@@ -17,15 +17,15 @@ test "a cloth with a band of birds, priced by hand" {
 }
 
 test "a layout's colors need prices, and so does its ground unless the stripes cover it" {
-  weaver = Weaver { ..sample_weaver(), color_changes_per_hour: 40 }
-  var piece = Piece { ..plain_cloth(), layout: Layout { groups: [group_of([("gold", 1)])] } }
+  weaver = sample_weaver()
+  var piece = laid_out(layout_of([("gold", 1)]))
   expect Quote.new(piece, weaver, sample_collective()) fails :unknown_color("gold")
 
   piece.ground_color = "gold"
-  piece.layout = Layout { groups: [group_of([("red", 79.99)])] }
+  piece.layout = layout_of([("red", 79.99)])
   expect Quote.new(piece, weaver, sample_collective()) fails :unknown_color("gold")
 
-  piece.layout = Layout { groups: [group_of([("red", 80)])] }
+  piece.layout = layout_of([("red", 80)])
   expect Quote.new(piece, weaver, sample_collective()).yarn.purchases.map(each => each.color)
     == ["red", "white"]
 }
@@ -108,8 +108,7 @@ test "color changes that are too many to count are refused" {
     stripes: [stripe],
   }
 
-  weaver = Weaver { ..sample_weaver(), color_changes_per_hour: 40 }
-  expect Quote.new(piece, weaver, sample_collective()) fails :too_large
+  expect Quote.new(piece, sample_weaver(), sample_collective()) fails :too_large
 }
 
 test "any inputs at all get a quote or a refusal" (

@@ -1,13 +1,13 @@
 import ./collective { YarnPrice }
 import ./piece { Band, Layout, Piece, Stripe }
-import ./samples { group_of, plain_cloth, sample_collective, sample_weaver }
+import ./samples { layout_of, plain_cloth, sample_collective, sample_weaver }
 import ./weaver { Weaver }
 
 fn report_for(piece: Piece, weaver: Weaver = sample_weaver()) -> Text {
   describe(Quote.new(piece, weaver, sample_collective()))
 }
 
-test "a report shows the plan, the costs and who gets what" {
+test "a report shows the panels, the warp, the costs and who gets what" {
   piece = Piece {
     ..plain_cloth(),
     stripes: [Stripe { color: "blue", width_cm: 3 }],
@@ -15,7 +15,7 @@ test "a report shows the plan, the costs and who gets what" {
     finishing_minutes: 6,
   }
 
-  expect report_for(piece, Weaver { ..sample_weaver(), color_changes_per_hour: 40 }) == """
+  expect report_for(piece) == """
     Panels           count
       40.00 cm wide      2
 
@@ -73,7 +73,7 @@ test "panels of two widths each get a line, and the wider comes first" {
 }
 
 test "a layout gets a table for each panel after the warp, and its color changes after warping" {
-  layout = Layout { groups: [group_of([("blue", 3), ("red", 38)])] }
+  layout = layout_of([("blue", 3), ("red", 38)])
   piece = Piece { ..plain_cloth(), width_cm: 80.01, extra_warp_cm: 25, layout }
   report = report_for(piece, Weaver { ..sample_weaver(), color_changes_per_hour: 7 })
   expect report.split_text("\n\n").list()[1..6].join("\n\n") == """
@@ -120,7 +120,6 @@ test "a sale shows who gets what" {
 
 fn report_with_names(color: Str, pattern: Str) -> Text {
   var weaver = sample_weaver(), collective = sample_collective()
-  weaver.color_changes_per_hour = 40
   weaver.pattern_cm2_per_hour[pattern] = 40
   collective.yarns[color] = YarnPrice { meters: 1000, price: 20 }
   piece = Piece {

@@ -1,8 +1,10 @@
-// Inputs that the tests share, with round numbers so that results can be checked by hand.
+// Inputs and helpers that the tests share, with round numbers so results can be checked by hand.
 
 import ./collective { Collective, YarnPrice }
-import ./piece { LayoutStripe, Piece, StripeGroup }
-import ./units { Count, Length }
+import ./piece { Layout, LayoutStripe, Piece, StripeGroup }
+import ./sections { Section, as_woven, spread }
+import ./threads { Threads }
+import ./units { Count, Density, Length }
 import ./weaver { Weaver }
 
 pub fn plain_cloth() -> Piece {
@@ -24,6 +26,24 @@ pub fn group_of(stripes: [(Str, Length)], repeat: Count = 1) -> StripeGroup {
   }
 }
 
+pub fn layout_of(stripes: [(Str, Length)], mirrored: Bool = false) -> Layout {
+  Layout { mirrored, groups: [group_of(stripes)] }
+}
+
+pub fn laid_out(layout: Layout, width: Length = 80, density: Density = 20) -> Piece {
+  Piece { ..plain_cloth(), width_cm: width, warp_threads_per_cm: density, layout }
+}
+
+// The sections that a piece's seams go by.
+pub fn sections_as_woven(piece: Piece) -> List<Section> {
+  layout = piece.layout else panic("the piece has a layout")
+  as_woven(spread(layout, piece), layout, piece)
+}
+
+pub fn as_pairs(threads: Threads) -> List<(Text, Int)> {
+  threads.by_color.map(each => (each.color, each.threads))
+}
+
 pub fn sample_weaver() -> Weaver {
   Weaver {
     max_panel_width_cm: 45,
@@ -31,6 +51,7 @@ pub fn sample_weaver() -> Weaver {
     setup_minutes_per_panel: 90,
     rows_per_hour: 100,
     seam_cm_per_hour: 50,
+    color_changes_per_hour: 40,
     pattern_cm2_per_hour: Map.of_pairs([("birds", 40), ("zigzag", 160)]),
   }
 }

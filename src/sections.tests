@@ -1,5 +1,5 @@
 import ./piece { Stripe, StripeGroup }
-import ./samples { group_of, plain_cloth }
+import ./samples { group_of, laid_out, layout_of, plain_cloth, sections_as_woven }
 
 // The plain cloth is 80 cm wide, with a white ground and 20 threads to the centimeter.
 fn across(groups: [StripeGroup], mirrored: Bool = false) -> List<Text> {
@@ -50,9 +50,8 @@ test "a piece can't have both a layout and stripes" {
 }
 
 fn woven(stripes: [(Str, Length)], width: Length, mirrored: Bool = true) -> List<Text> {
-  piece = Piece { ..plain_cloth(), width_cm: width }
-  layout = Layout { mirrored, groups: [group_of(stripes)] }
-  as_woven(spread(layout, piece), layout, piece).map(each => "{each.color} {each.width}")
+  piece = laid_out(layout_of(stripes, mirrored), width)
+  sections_as_woven(piece).map(each => "{each.color} {each.width}")
 }
 
 test "a middle ground takes its neighbors' color only if it gets no thread" {

@@ -1,14 +1,12 @@
 import ./piece { Stripe }
-import ./samples { plain_cloth }
+import ./samples { as_pairs, plain_cloth }
 import ./units { Cm, PerCm }
-
-fn counts(piece: Piece) -> List<(Text, Int)> {
-  count(piece).by_color.map(each => (each.color, each.threads))
-}
 
 fn striped(stripes: [Stripe]) -> Piece { Piece { ..plain_cloth(), stripes } }
 
-test "a cloth with no stripes is all ground" { expect counts(plain_cloth()) == [("white", 1600)] }
+test "a cloth with no stripes is all ground" {
+  expect as_pairs(count(plain_cloth())) == [("white", 1600)]
+}
 
 test "stripes of one color are counted together, and the ground fills the rest" {
   piece = striped([
@@ -18,22 +16,23 @@ test "stripes of one color are counted together, and the ground fills the rest" 
     Stripe { color: "white", width_cm: 1 },
   ])
 
-  expect counts(piece) == [("red", 200), ("blue", 10), ("white", 1390)]
+  expect as_pairs(count(piece)) == [("red", 200), ("blue", 10), ("white", 1390)]
 }
 
 test "stripes may fill the width, but not pass it" {
-  expect counts(striped([Stripe { color: "red", width_cm: 40, count: 2 }])) == [("red", 1600)]
-  expect counts(striped([Stripe { color: "red", width_cm: 80.01 }])) fails :stripes_too_wide
+  expect as_pairs(count(striped([Stripe { color: "red", width_cm: 40, count: 2 }])))
+    == [("red", 1600)]
+  expect count(striped([Stripe { color: "red", width_cm: 80.01 }])) fails :stripes_too_wide
 
   countless = Stripe { color: "red", width_cm: 1, count: Int.max_value() }
-  expect counts(striped([countless])) fails :stripes_too_wide
+  expect count(striped([countless])) fails :stripes_too_wide
 }
 
 test "a thread that's left over goes to the first of the colors that tie" {
   stripes = [Stripe { color: "red", width_cm: 1 }, Stripe { color: "blue", width_cm: 1 }]
   piece = Piece { ..striped(stripes), width_cm: 3, warp_threads_per_cm: 10.1 }
   expect count(piece).total == 31
-  expect counts(piece) == [("red", 11), ("blue", 10), ("white", 10)]
+  expect as_pairs(count(piece)) == [("red", 11), ("blue", 10), ("white", 10)]
 }
 
 test "threads that are left over go to the colors that lost the most in rounding" {
@@ -41,21 +40,22 @@ test "threads that are left over go to the colors that lost the most in rounding
   red = Stripe { color: "red", width_cm: 1.03 }
   blue = Stripe { color: "blue", width_cm: 1.04 }
   gold = Stripe { color: "gold", width_cm: 1.01 }
-  expect counts(striped([gold, red, blue]))
+  expect as_pairs(count(striped([gold, red, blue])))
     == [("gold", 20), ("red", 21), ("blue", 21), ("white", 1538)]
-  expect counts(striped([gold])) == [("gold", 20), ("white", 1580)]
+  expect as_pairs(count(striped([gold]))) == [("gold", 20), ("white", 1580)]
 }
 
 test "a ground that's narrower than one thread may get none" {
-  expect counts(striped([Stripe { color: "red", width_cm: 79.99 }]))
+  expect as_pairs(count(striped([Stripe { color: "red", width_cm: 79.99 }])))
     == [("red", 1600), ("white", 0)]
-  expect counts(striped([Stripe { color: "red", width_cm: 79.95 }]))
+  expect as_pairs(count(striped([Stripe { color: "red", width_cm: 79.95 }])))
     == [("red", 1599), ("white", 1)]
 }
 
 test "a stripe has to be at least one thread wide" {
-  expect counts(striped([Stripe { color: "red", width_cm: 0.05 }])) == [("red", 1), ("white", 1599)]
-  expect counts(striped([Stripe { color: "red", width_cm: 0.04 }])) fails :stripe_too_thin("red")
+  expect as_pairs(count(striped([Stripe { color: "red", width_cm: 0.05 }])))
+    == [("red", 1), ("white", 1599)]
+  expect count(striped([Stripe { color: "red", width_cm: 0.04 }])) fails :stripe_too_thin("red")
 }
 
 test "a count that would overflow is refused" {
@@ -100,5 +100,5 @@ test "colors keep their order, and each thread goes to the first color that's ow
     warp_threads_per_cm: PerCm.units(density),
   }
 
-  expect counts(piece) == dealt
+  expect as_pairs(count(piece)) == dealt
 }

@@ -1,61 +1,58 @@
-import ./piece { Layout }
-import ./samples { group_of, plain_cloth }
-import ./sections { spread }
+import ./samples { laid_out, layout_of, sections_as_woven }
 import ./units { Cm }
 
 // The ground is white.
-fn moved(stripes: [(Str, Length)], width: Length, limit: Length) -> List<Length> {
-  piece = Piece { ..plain_cloth(), width_cm: width, warp_threads_per_cm: 100 }
-  across = spread(Layout { groups: [group_of(stripes)] }, piece)
-  panel_widths(across, piece, limit)
+fn widths_for(stripes: [(Str, Length)], width: Length, limit: Length) -> List<Length> {
+  piece = laid_out(layout_of(stripes), width, density: 100)
+  panel_widths(sections_as_woven(piece), piece, limit)
 }
 
 test "a seam may move until a panel is just at her limit" {
-  expect moved([("white", 28), ("red", 5)], width: 60, limit: 32) == [28, 32]
-  expect moved([("white", 28), ("red", 5)], width: 60, limit: 31.99) == [20, 20, 20]
+  expect widths_for([("white", 28), ("red", 5)], width: 60, limit: 32) == [28, 32]
+  expect widths_for([("white", 28), ("red", 5)], width: 60, limit: 31.99) == [20, 20, 20]
 }
 
 test "a stripe that's wider than her limit can't be kept whole, unless it's the ground's color" {
-  expect moved([("red", 42.01)], width: 60, limit: 42) fails :stripe_wider_than_limit("red")
-  expect moved([("red", 60)], width: 60, limit: 42) fails :stripe_wider_than_limit("red")
-  expect moved([("white", 60)], width: 60, limit: 42) == [30, 30]
-  expect moved([("red", 42)], width: 42, limit: 42) == [42]
+  expect widths_for([("red", 42.01)], width: 60, limit: 42) fails :stripe_wider_than_limit("red")
+  expect widths_for([("red", 60)], width: 60, limit: 42) fails :stripe_wider_than_limit("red")
+  expect widths_for([("white", 60)], width: 60, limit: 42) == [30, 30]
+  expect widths_for([("red", 42)], width: 42, limit: 42) == [42]
 }
 
 test "the leftmost stripe that's too wide is named, and neighbors of one color are one stripe" {
   stripes: [(Str, Length)] = [("red", 42), ("blue", 21), ("blue", 22), ("red", 50)]
-  expect moved(stripes, width: 150, limit: 42) fails :stripe_wider_than_limit("blue")
+  expect widths_for(stripes, width: 150, limit: 42) fails :stripe_wider_than_limit("blue")
 }
 
 test "if two seams can't both have their nearer edges, the left one chooses first" {
   stripes: [(Str, Length)] = [("white", 26), ("red", 9), ("white", 20), ("red", 9)]
-  expect moved(stripes, width: 90, limit: 38) == [26, 38, 26]
-  expect moved(stripes, width: 90, limit: 37.99) == [26, 29, 35]
+  expect widths_for(stripes, width: 90, limit: 38) == [26, 38, 26]
+  expect widths_for(stripes, width: 90, limit: 37.99) == [26, 29, 35]
 }
 
 test "a seam takes its farther edge if the nearer would leave a later seam nowhere to go" {
-  expect moved([("white", 26), ("red", 9), ("white", 15), ("red", 14)], width: 90, limit: 37)
+  expect widths_for([("white", 26), ("red", 9), ("white", 15), ("red", 14)], width: 90, limit: 37)
     == [35, 29, 26]
 }
 
 test "two seams in one stripe go to its two edges" {
-  expect moved([("white", 29), ("red", 40)], width: 90, limit: 42) == [29, 40, 21]
+  expect widths_for([("white", 29), ("red", 40)], width: 90, limit: 42) == [29, 40, 21]
 }
 
 test "a seam that cuts no stripe moves only if that's needed to make room" {
-  expect moved([("white", 37), ("red", 6)], width: 120, limit: 43) == [43, 37, 40]
-  expect moved([("white", 37), ("red", 6)], width: 120, limit: 42) == [37, 41.5, 41.5]
+  expect widths_for([("white", 37), ("red", 6)], width: 120, limit: 43) == [43, 37, 40]
+  expect widths_for([("white", 37), ("red", 6)], width: 120, limit: 42) == [37, 41.5, 41.5]
 }
 
 // README.md gives this warning.
 test "a panel has no least width" {
-  expect moved([("white", 1), ("red", 41), ("white", 1)], width: 43, limit: 42) == [1, 42]
+  expect widths_for([("white", 1), ("red", 41), ("white", 1)], width: 43, limit: 42) == [1, 42]
 }
 
 test "a seam moves in the widest piece" {
   half = Int.max_value() / 2
   wider = Cm.units(half + 9)
-  expect moved([("red", wider)], width: Cm.units(Int.max_value()), limit: wider)
+  expect widths_for([("red", wider)], width: Cm.units(Int.max_value()), limit: wider)
     == [wider, Cm.units(half - 8)]
 }
 
@@ -129,11 +126,11 @@ test "the seams go where the model puts them, at each limit down to a sixth of t
   runs = cloth.chunks_by(dye => dye).list()
   for limit in cloth.size.ceil_div(6)..=cloth.size {
     if runs.first_where(run => run[0] != :white and run.size > limit) is some(wide) {
-      expect moved(stripes, full, Cm.units(limit)) fails :stripe_wider_than_limit(color)
+      expect widths_for(stripes, full, Cm.units(limit)) fails :stripe_wider_than_limit(color)
         and color == wide[0].name
     } else {
       widths = modeled_move(cloth, limit) else modeled_afresh(cloth, limit)
-      expect moved(stripes, full, Cm.units(limit)).map(width => width.units) == widths
+      expect widths_for(stripes, full, Cm.units(limit)).map(width => width.units) == widths
     }
   }
 }

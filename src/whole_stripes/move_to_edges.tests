@@ -1,13 +1,9 @@
-import ../piece { Layout }
-import ../samples { group_of, plain_cloth }
-import ../sections { as_woven, spread }
+import ../samples { laid_out, layout_of, sections_as_woven }
 
 // The plain cloth is 80 cm wide, with a white ground. The preferred edge comes first.
 fn edges_for(seam: Int, stripes: [(Str, Length)], mirrored: Bool = false) -> (Int, Int) {
-  piece = plain_cloth()
-  layout = Layout { mirrored, groups: [group_of(stripes)] }
-  across = as_woven(spread(layout, piece), layout, piece)
-  choice = choices_for([seam], across, piece)[0]
+  piece = laid_out(layout_of(stripes, mirrored))
+  choice = choices_for([seam], sections_as_woven(piece), piece)[0]
   (choice.preferred, choice.other)
 }
 
