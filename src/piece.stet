@@ -34,7 +34,7 @@ pub spec fn panels_allowed() -> Int { 100 }
 pub data Layout {
   mirrored: Bool = false,  // whether the same stripes also run inward from the right edge
   groups: List<StripeGroup> = [],
-  whole_stripes: Bool = false,  // whether a seam that would cut a stripe moves to its edge
+  whole_stripes: Bool = false,  // whether no seam may cut a stripe, even if that takes more panels
 }
 
 pub data StripeGroup { stripes: LayoutStripes, repeat: Count = 1 }

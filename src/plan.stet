@@ -24,8 +24,7 @@ pub data PanelPlan { width: Length, threads: Int, runs: List<Run> }
 // The panels are from left to right.
 pub data Plan { thread_length: Cm, panels: List<PanelPlan> } where panels.size <= max_layout_panels
 
-// Returns the threads twice: counted by color for buying their yarn, and as a plan for winding
-// them.
+// Returns the threads twice: counted by color for buying yarn, and as a plan for winding them.
 pub fn draw(sections: [Section], piece: Piece, widths: [Length]) -> (Threads, Plan) {
   proved require width_across(sections) == piece.width_cm.units
   proved require joined_width(widths) == piece.width_cm.units and widths.size <= max_layout_panels

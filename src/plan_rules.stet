@@ -74,7 +74,7 @@ pub proof fn each_panel_has_one_width(width: Length, panels: [PanelPlan]) {
 }
 
 // Whether each panel has its width, and runs for just as many threads as have their centers in it.
-pub spec fn follows_the_seams(panels: [PanelPlan], widths: [Length], spacing: Spacing) -> Bool {
+spec fn follows_the_seams(panels: [PanelPlan], widths: [Length], spacing: Spacing) -> Bool {
   panels.size == widths.size and every at, panel in panels {
     panel.width == widths[at] and is_cut_from(joined_width(widths[..at]), panel, spacing)
   }
@@ -104,7 +104,7 @@ pub proof fn panels_hold_the_threads_before_a_seam(
 }
 
 // Whether the sections' colors, and no others, are listed once each.
-pub spec fn lists_the_colors(listed: [ColorCount], sections: [Section]) -> Bool {
+spec fn lists_the_colors(listed: [ColorCount], sections: [Section]) -> Bool {
   (every section in sections {
     any each in listed { each.color == section.color.value }
   })
@@ -117,7 +117,7 @@ pub spec fn lists_the_colors(listed: [ColorCount], sections: [Section]) -> Bool 
 }
 
 // Whether the plan winds just the threads that are counted.
-pub spec fn winds_the_threads(plan: Plan, threads: Threads) -> Bool {
+spec fn winds_the_threads(plan: Plan, threads: Threads) -> Bool {
   colors_across(plan.panels).size == threads.total and every each in threads.by_color {
     plan.panels.sum(panel => threads_of(each.color, panel.runs)) == each.threads
   }

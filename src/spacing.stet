@@ -7,7 +7,7 @@ import ./units { Count, Length }
 pub data Spacing { width: Length, threads: Count }
 
 // A center that's on the edge goes toward the piece's middle, and at the very middle it goes left.
-pub spec fn has_center_before(thread: Int, edge: Int, spacing: Spacing) -> Bool {
+spec fn has_center_before(thread: Int, edge: Int, spacing: Spacing) -> Bool {
   center = (2 * thread + 1) * spacing.width.units
   center < 2 * edge * spacing.threads
     or (center == 2 * edge * spacing.threads and 2 * edge >= spacing.width.units)

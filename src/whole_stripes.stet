@@ -1,7 +1,6 @@
 // Divides a piece into panels that fit the weaver's loom and keep its stripes whole. It moves the
 // even panels' seams to their stripes' edges if that fits, and otherwise places them all afresh.
-// whole_stripes/ has a file for each of those two ways, and rules.stet there says what both must
-// do.
+// whole_stripes/ has a file for each way, and rules.stet there says what both must do.
 
 import ./panels { even_widths, joined_width }
 import ./piece { Piece, panels_allowed }

@@ -17,7 +17,7 @@ pub proof fn a_hidden_ground_only_adds_cuts(seam: Int, layout: Layout, piece: Pi
 }
 
 // Whether these are the colors of the layout's threads.
-pub spec fn is_wound_from(
+spec fn is_wound_from(
   colors: [SharedColor],
   layout: Layout,
   piece: Piece,

@@ -1,5 +1,4 @@
-// What it means to keep a layout's stripes whole, however the seams are found. Only proofs use
-// this.
+// What it means to keep a layout's stripes whole, wherever the seams go. Only proofs use this.
 
 import ../panels { joined_width }
 import ../piece { Piece, panels_allowed }
