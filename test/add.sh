@@ -29,3 +29,11 @@ fn main() {
 END
 
 [ "$(stet run)" = "She gets 2468.07 of 2878.65." ]
+
+# README.md's example of reading the files runs here too, with the line that it gives for package.stet.
+cp "$library"/examples/*.json .
+sed 's|^import fairprice|import weavers/fairprice|' "$library/examples/from_files.stet" > src/main.stet
+grant=$(sed -n 's/^    \(may read .*\)/\1/p' "$library/README.md")
+awk -v grant="$grant" '{ print } $0 == "limits src/main.stet" { print "  " grant }' package.stet > granted
+mv granted package.stet
+[ "$(stet run)" = "Her wage is 1655.78." ]

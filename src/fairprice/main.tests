@@ -4,6 +4,8 @@
 import server/scenarios { CommandResult, run_command }
 import ./helpers { collective_file, huipil_file, price_files, refusal, weaver_file }
 
+const readme: Str = embed "../../README.md"
+
 // Each run has a machine of its own, so nothing carries over to the next.
 pub fn run_on(files: [(Str, [u8])], arguments: Str) -> CommandResult {
   var outcome = CommandResult {}
@@ -12,6 +14,20 @@ pub fn run_on(files: [(Str, [u8])], arguments: Str) -> CommandResult {
 }
 
 fn price_huipil(options: Str = "") -> CommandResult { price_files(huipil_file, options: options) }
+
+test "README.md shows just what the command prints for the sample huipil" with scenarios {
+  files: [(Str, [u8])] = [
+    ("examples/huipil.json", huipil_file),
+    ("examples/weaver.json", weaver_file),
+    ("examples/collective.json", collective_file),
+  ]
+
+  arguments =
+    "examples/huipil.json --weaver examples/weaver.json --collective examples/collective.json"
+  printed = run_on(files, arguments).stdout.lines()
+  shown = printed.map(line => if line.is_empty() { "" } else { "    {line}" }).join("\n")
+  expect readme.contains("    tmp/fairprice {arguments}\n\nIt prints this quote:\n\n{shown}\n\n")
+}
 
 test "a sale that's asked for is printed after the quote" with scenarios {
   quote = price_huipil().stdout
