@@ -231,6 +231,7 @@ pub proof fn every_color_is_counted(
     == threads.by_color.sum(each => if each.color == color { each.threads } else { 0 })
 
   if threads.by_color.find_where(each => each.color == color) is some(at) {
+    // A color is listed only once, so the other entries add nothing.
     sum_without(threads.by_color, at, each => if each.color == color { each.threads } else { 0 })
   } else {
     colors = colors_across(plan.panels)

@@ -115,9 +115,11 @@ pub proof fn moving_seams_never_changes_the_cloth(
       and Quote.new(without, weaver, collective) returns even
       and moved.plan is some(after)
       and even.plan is some(before) {
-    // Each thread has the color of the section that holds its center, wherever the seams are.
+    // Both layouts have the same sections.
     across = sections.sections_of(layout, piece)
     prove sections.sections_of(unmoved, without) == across
+
+    // Each thread has the color of the section that holds its center, wherever the seams are.
     plan.the_sections_decide_the_colors(
       plan.colors_across(after.panels),
       plan.colors_across(before.panels),

@@ -162,7 +162,6 @@ pub proof fn the_ground_can_be_warped(piece: Piece) {
   }
 
   if has_a_thread_of_ground(piece) and count(piece) returns threads {
-    prove striped_width_of(piece.ground_color, piece.stripes) >= 0
     prove holds_a_thread(width_of(piece.ground_color, piece), piece)
     prove threads.total * width_of(piece.ground_color, piece) >= piece.width_cm.units
   }

@@ -103,7 +103,6 @@ fn place_seams(spans: [Span], width: Length, limit: Length) -> List<Int> {
     from = seams[done]
     remaining = panel_count - done
     aim = from + (width.units - from).ceil_div(remaining)
-    prove aim - from <= limit.units and aim <= width.units
 
     // Any further left than this, and the panels after this one couldn't reach the right edge.
     leftmost = starts[remaining - 1]
